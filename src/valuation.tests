@@ -1,0 +1,52 @@
+fn holding(market_value: Cents, haircut: BasisPoints) -> Holding {
+  Holding { market_value, haircut }
+}
+
+fn eligible(holdings: [Holding], limit: Cents) -> Cents { value(holdings, limit).eligible }
+
+test "under the limit, only the haircut comes off" {
+  expect value([holding(1000, 1000)], 5000)
+    == Valuation { market_value: 1000, excess: 0, haircut: 100, eligible: 900 }
+}
+
+test "exactly at the limit, nothing is set aside" {
+  expect value([holding(1000, 1000)], 1000)
+    == Valuation { market_value: 1000, excess: 0, haircut: 100, eligible: 900 }
+}
+
+test "the excess isn't haircut as well" {
+  // Taking both the excess and a haircut on the whole 1,500 would leave 850.
+  expect value([holding(1500, 1000)], 1000)
+    == Valuation { market_value: 1500, excess: 500, haircut: 100, eligible: 900 }
+}
+
+test "holdings share the excess by their market value, in any order" {
+  expect eligible([holding(3000, 0), holding(1000, 4000)], 2000) == 1500 + 300
+  expect eligible([holding(1000, 4000), holding(3000, 0)], 2000) == 1500 + 300
+}
+
+test "a part of a cent is never eligible" {
+  expect eligible([holding(9999, 1)], 9999) == 9998  // 9,998.0001
+  expect eligible([holding(1, 1)], 1) == 0           // 0.9999
+}
+
+test "there is only one rounding" {
+  // Rounding the haircut value of 900.9 before taking its share would give 899.
+  expect eligible([holding(1001, 1000)], 1000) == 900
+  expect eligible([holding(1, 5000), holding(1, 5000)], 2) == 1
+}
+
+test "no holdings, a limit of nothing and a full haircut leave nothing" {
+  expect value([], 100) == Valuation { market_value: 0, excess: 0, haircut: 0, eligible: 0 }
+  expect value([holding(70, 100)], 0)
+    == Valuation { market_value: 70, excess: 70, haircut: 0, eligible: 0 }
+  expect value([holding(70, whole)], 100)
+    == Valuation { market_value: 70, excess: 0, haircut: 70, eligible: 0 }
+}
+
+test "the largest market value is exact, and one cent more fails" {
+  most = Int.max_value()
+  expect eligible([holding(most, 0)], most) == most
+  expect eligible([holding(most, 1)], most - 1) == 9_222_449_699_651_090_328
+  expect value([holding(most, 0), holding(1, 0)], most) fails TooLarge {}
+}
