@@ -1,0 +1,35 @@
+// The positions that a counterparty has pledged.
+import csv
+import ./records { InvalidFile, Name }
+import ./schedule { Category }
+
+// A number of shares or bonds.
+pub type Quantity = Int where it >= 1
+
+pub data Position {
+  security: Name,
+  issuer: Name,
+  asset_class: Name,
+  rating: Text,
+  quantity: Quantity,
+}
+
+Position is csv.Csv
+
+pub fn Position.category(self) -> Category {
+  Category { asset_class: @asset_class, rating: @rating }
+}
+
+// A security may be pledged in several lots. They have to describe it alike, or it could be spread
+// over the limits of two issuers.
+pub fn parse(text: Str) -> List<Position> {
+  positions = records.read<Position>(text)
+  for security, lots in positions.group_by(position => position.security) {
+    first = lots[0]
+    if lots.any(lot => lot.issuer != first.issuer or lot.category() != first.category()) {
+      fail InvalidFile { message: "the lots of {security} differ in issuer, asset class or rating" }
+    }
+  }
+
+  positions
+}

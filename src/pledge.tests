@@ -1,0 +1,39 @@
+const header = "security,issuer,asset_class,rating,quantity\n"
+const lots_differ = "the lots of B1 differ in issuer, asset class or rating"
+
+fn refusal(rows: Str) -> Text {
+  _ = parse("{header}{rows}") catch e { return e.message }
+  "accepted"
+}
+
+test "positions keep their order, and a security may come in several lots" {
+  bond = Position {
+    security: "B1",
+    issuer: "Acme",
+    asset_class: "corporate",
+    rating: "A",
+    quantity: 5,
+  }
+
+  share = Position {
+    security: "S1",
+    issuer: "Bolt",
+    asset_class: "equity",
+    rating: "",
+    quantity: 7,
+  }
+
+  expect parse("{header}B1,Acme,corporate,A,5\nS1,Bolt,equity,,7\nB1,Acme,corporate,A,2\n")
+    == [bond, share, Position { ..bond, quantity: 2 }]
+}
+
+test refusal {
+  ""                                       => "accepted"
+  "B1,Acme,muni,A,5\nB1,Bolt,muni,A,5\n"   => lots_differ
+  "B1,Acme,muni,A,5\nB1,Acme,equity,A,5\n" => lots_differ
+  "B1,Acme,muni,A,5\nB1,Acme,muni,B,5\n"   => lots_differ
+  "B1,Acme,muni,A,0\n"                     => "quantity: must be at least 1, on line 2"
+  "B1,Acme,muni,A,-5\n"                    => "quantity: must be at least 1, on line 2"
+  "B1,Acme,muni,A,1.5\n"                   => "quantity: must be a whole number, on line 2"
+  "B1,,muni,A,5\n"                         => "issuer: can't be blank, on line 2"
+}
