@@ -1,0 +1,98 @@
+"""The desk's pricing module: each security's price and haircut, from one day's price files.
+
+A day's files are those in the folder that are named YYYY-MM-DD*.csv, such as 2027-01-07-bonds.csv.
+Each has the columns security, price and haircut_bp. This module knows nothing of the schedule, and
+returns whatever numbers the files hold.
+"""
+import csv
+import math
+import os
+import re
+from fractions import Fraction
+
+COLUMNS = ("security", "price", "haircut_bp")
+DECIMAL = re.compile(r"-?[0-9]+(\.[0-9]+)?")
+WHOLE = re.compile(r"-?[0-9]+")
+
+
+class PriceFileError(Exception):
+    """The day's files can't be used at all."""
+
+
+class NoQuote(Exception):
+    """One security can't be priced. The others still can."""
+
+
+class PriceBook:
+    def __init__(self, folder, day):
+        self.day = day
+        self.rows = {}
+        for name in file_names(folder, day):
+            try:
+                for security, cells in read_rows(os.path.join(folder, name)):
+                    self.rows.setdefault(security, []).append(cells)
+            except OSError as error:
+                raise PriceFileError("%r: %s" % (name, error.strerror)) from error
+            except UnicodeDecodeError as error:
+                raise PriceFileError("%r: it isn't UTF-8" % name) from error
+            except csv.Error as error:
+                raise PriceFileError("%r: %s" % (name, error)) from error
+
+    def quote(self, security):
+        """Returns (the price of one share or bond in cents, the haircut in basis points)."""
+        if security not in self.rows:
+            raise NoQuote("it isn't in the price files for %s" % self.day)
+        quotes = set(parse_quote(cells) for cells in self.rows[security])
+        if len(quotes) > 1:
+            raise NoQuote("the price files disagree about it")
+        return quotes.pop()
+
+
+def file_names(folder, day):
+    try:
+        names = os.listdir(folder)
+    except OSError as error:
+        raise PriceFileError("the folder can't be read: %s" % error.strerror) from error
+
+    # A file that was passed over could hide a disagreement, so .CSV counts too.
+    names = [name for name in names if name.startswith(day.isoformat()) and name.lower().endswith(".csv")]
+    if not names:
+        raise PriceFileError("there are no price files for %s" % day)
+    return sorted(names)
+
+
+def read_rows(path):
+    """Yields (security, (price, haircut)) for each row of a file, all as text."""
+    with open(path, encoding="utf-8-sig", newline="") as file:
+        reader = csv.reader(file, strict=True)
+        header = [name.strip() for name in next(reader, [])]
+        for column in COLUMNS:
+            if header.count(column) != 1:
+                raise csv.Error("it needs one column named %s" % column)
+        places = [header.index(column) for column in COLUMNS]
+
+        for row in reader:
+            if not row:
+                continue
+            # An unquoted 1,250.00 would otherwise be read as a price of 1.
+            if len(row) != len(header):
+                raise csv.Error("line %d has a different number of cells than the header" % reader.line_num)
+            security, price, haircut = (row[place].strip() for place in places)
+            yield security, (price, haircut)
+
+
+def parse_quote(cells):
+    price, haircut = cells
+    cents = math.floor(parse_number(price, DECIMAL, "the price %r isn't a number") * 100)
+    basis_points = int(parse_number(haircut, WHOLE, "the haircut %r isn't a whole number"))
+    return cents, basis_points
+
+
+def parse_number(text, pattern, complaint):
+    """Reads a number exactly. As a float, 0.29 would be 28 cents once it was rounded down."""
+    if not pattern.fullmatch(text):
+        raise NoQuote(complaint % text)
+    try:
+        return Fraction(text)
+    except ValueError:  # Python refuses a number with thousands of digits.
+        raise NoQuote("its price or haircut has too many digits") from None

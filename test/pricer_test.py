@@ -1,0 +1,73 @@
+#!/usr/bin/env python3
+"""Tests the pricing module by itself, on real files."""
+import datetime
+import pathlib
+import sys
+import tempfile
+import unittest
+
+sys.path.insert(0, str(pathlib.Path(__file__).resolve().parent.parent / "python"))
+from pricer import NoQuote, PriceBook, PriceFileError
+
+DAY = datetime.date(2027, 1, 7)
+HEADER = b"security,price,haircut_bp\n"
+
+
+def book_of(files):
+    with tempfile.TemporaryDirectory() as folder:
+        for name, contents in files.items():
+            pathlib.Path(folder, name).write_bytes(contents)
+        return PriceBook(folder, DAY)
+
+
+def quote(rows):
+    return book_of({"2027-01-07.csv": HEADER + rows}).quote("A")
+
+
+class PricerTest(unittest.TestCase):
+    def test_prices_are_exact_and_rounded_down(self):
+        for price, cents in [(b"12", 1200), (b"0.29", 29), (b"995.15999", 99515), (b"0.009", 0), (b"-1", -100)]:
+            self.assertEqual(quote(b"A,%s,250\n" % price), (cents, 250))
+
+    def test_every_file_of_the_day_is_read_and_no_other(self):
+        book = book_of({
+            "2027-01-07-bonds.csv": HEADER + b"A,1,10\n",
+            "2027-01-07-shares.CSV": HEADER + b"B,2,20\n",
+            "2027-01-07-shares.csv.bak": HEADER + b"B,3,30\n",
+            "2027-01-06-bonds.csv": HEADER + b"A,4,40\nC,5,50\n",
+        })
+        self.assertEqual([book.quote("A"), book.quote("B")], [(100, 10), (200, 20)])
+        self.assertRaisesRegex(NoQuote, "isn't in the price files for 2027-01-07", book.quote, "C")
+
+    def test_a_spreadsheet_export_is_read(self):
+        export = b"\xef\xbb\xbfhaircut_bp,name, price ,security\r\n\r\n10,\"Acme, Inc.\", 1.50 ,A\r\n"
+        self.assertEqual(book_of({"2027-01-07.csv": export}).quote("A"), (150, 10))
+
+    def test_a_repeated_security_has_to_agree(self):
+        self.assertEqual(quote(b"A,1.5,10\nA,1.50,10\n"), (150, 10))
+        self.assertRaisesRegex(NoQuote, "disagree", quote, b"A,1,10\nA,2,10\n")
+        self.assertRaisesRegex(NoQuote, "disagree", quote, b"A,1,10\nA,1,11\n")
+
+    def test_a_bad_number_spoils_only_its_security(self):
+        for price in [b"", b"n/a", b"NaN", b"1e3", b"1_000", b"1/2"]:
+            self.assertRaisesRegex(NoQuote, "the price .* isn't a number", quote, b"A,%s,10\n" % price)
+        self.assertRaisesRegex(NoQuote, "the haircut '2.5' isn't a whole number", quote, b"A,1,2.5\n")
+        self.assertRaisesRegex(NoQuote, "too many digits", quote, b"A,%s,10\n" % (b"9" * 5000))
+        self.assertEqual(quote(b"B,n/a,10\nA,1,10\n"), (100, 10))
+
+    def test_a_damaged_file_is_refused(self):
+        for contents, message in [
+            (b"", "needs one column named security"),
+            (b"security,price,price,haircut_bp\n", "needs one column named price"),
+            (HEADER + b"A,1,250.00,10\n", "line 2 has a different number of cells"),
+            (HEADER + b"A,1\n", "line 2 has a different number of cells"),
+            (HEADER + b'A,1,"10\n', "unexpected end of data"),
+            (HEADER + b"\xff,1,10\n", "isn't UTF-8"),
+        ]:
+            self.assertRaisesRegex(PriceFileError, message, book_of, {"2027-01-07.csv": contents})
+
+    def test_another_day_never_stands_in(self):
+        self.assertRaisesRegex(PriceFileError, "no price files for 2027-01-07", book_of, {"2027-01-06.csv": HEADER})
+
+
+unittest.main()
