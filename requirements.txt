@@ -1,0 +1,1 @@
+# files: python/pricer.py

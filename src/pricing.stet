@@ -1,0 +1,29 @@
+// Asks the older Python pricing module, python/pricer.py, about a security. pricing.py connects the
+// two.
+import glue
+import grants
+import time
+import ./schedule { Band }
+
+// One day's prices and haircuts.
+pub foreign type PriceBook
+
+// A price is in cents, for one share or bond, and a haircut is in basis points. A haircut outside
+// its band comes back with no price, so there's nothing that could be counted.
+pub type Quote =
+  | in_band(price: Int, haircut: Int)
+  | out_of_band(haircut: Int)
+  | unpriced(reason: Text)
+
+pub port Pricing {
+  open_book(folder: grants.Readable, day: time.Date) -> PriceBook fails glue.LibraryError
+
+  // A broken claim stops the whole run, while a bad haircut should only reject its position. So
+  // pricing.py sorts each answer by the band, and the claim checks that it was sorted rightly.
+  PriceBook.quote(self, security: Str, band: Band) readonly -> Quote
+    guarded claim match result {
+      :in_band(_, haircut) => band.low <= haircut <= band.high
+      :out_of_band(haircut) => haircut < band.low or haircut > band.high
+      :unpriced(_) => true
+    }
+}

@@ -1,0 +1,37 @@
+// These tests call the real Python module.
+
+fn quote_on(day: Str, security: Str, band: Band) -> Quote {
+  date = time.Date.read(day) else panic("the test gives a date")
+  Pricing.open_book(grants.readable("testdata/odd-prices"), date).quote(security, band)
+}
+
+fn quote(security: Str, low: Int, high: Int) -> Quote {
+  quote_on("2027-01-07", security, Band { low, high })
+}
+
+test "both ends of a band are inside it" {
+  expect quote("PLAIN", 500, 600) == :in_band(9951, 500)
+  expect quote("PLAIN", 400, 500) == :in_band(9951, 500)
+  expect quote("PLAIN", 501, 600) == :out_of_band(500)
+  expect quote("PLAIN", 400, 499) == :out_of_band(500)
+}
+
+test "a haircut is out of its band whatever the price" {
+  expect quote(each("FREE", "NEGATIVE-PRICE", "HUGE-PRICE"), 0, 499) == :out_of_band(500)
+}
+
+test "a negative haircut is outside the widest band" {
+  expect quote("NEGATIVE-HAIRCUT", 0, 10_000) == :out_of_band(-500)
+}
+
+test "a security that can't be priced comes back with the reason" {
+  expect quote("UNKNOWN", 0, 500) == :unpriced("it isn't in the price files for 2027-01-07")
+  expect quote("HUGE-PRICE", 0, 500) == :unpriced("the price has too many digits")
+  expect quote("HUGE-HAIRCUT", 0, 500) == :unpriced("the haircut has too many digits")
+}
+
+test "a day with no files fails" {
+  expect quote_on("2027-01-08", "PLAIN", Band { low: 0, high: 500 }) fails glue.LibraryError {
+    message: "PriceFileError: there are no price files for 2027-01-08",
+  }
+}
