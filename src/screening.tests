@@ -1,0 +1,54 @@
+import grants
+import time
+import ./schedule { Category }
+
+const band = Band { low: 400, high: 600 }
+
+const bond = Position {
+  security: "PLAIN",
+  issuer: "Acme",
+  asset_class: "corporate",
+  rating: "A",
+  quantity: 10,
+}
+
+// Uses the real Python module, in whose files PLAIN has a price of 99.519 and a haircut of 500.
+fn verdict(position: Position) -> Verdict {
+  bands = Map.of_pairs([
+    (Category { asset_class: "corporate", rating: "A" }, band),
+    (Category { asset_class: "corporate", rating: "B" }, Band { low: 501, high: 900 }),
+  ])
+  day = time.Date.of(2027, 1, 7) else panic("that's a date")
+  book = Pricing.open_book(grants.readable("testdata/odd-prices"), day)
+  screen(position, bands, limits.parse("issuer,limit\nAcme,1\n"), book)
+}
+
+test "a position counts at its quantity times its price" {
+  expect verdict(bond) == :counted(Holding { market_value: 99_510, haircut: 500 })
+}
+
+test "the band is the one for the position's own class and rating" {
+  expect verdict(Position { ..bond, rating: "B" })
+    == :rejected(:out_of_band(500, Band { low: 501, high: 900 }))
+  expect verdict(Position { ..bond, rating: each("AA", "a", "") }) == :rejected(:no_band)
+  expect verdict(Position { ..bond, asset_class: "equity" }) == :rejected(:no_band)
+}
+
+test "an issuer that isn't in the limits is rejected, however it's spelled" {
+  expect verdict(Position { ..bond, issuer: each("Bolt", "ACME") }) == :rejected(:no_limit)
+}
+
+test "a position needs a price above zero" {
+  expect verdict(Position { ..bond, security: each("FREE", "NEGATIVE-PRICE") })
+    == :rejected(:price_not_positive)
+  expect verdict(Position { ..bond, security: "UNKNOWN" }) is :rejected(:unpriced(_))
+}
+
+test "a market value that can't be held is rejected" {
+  expect verdict(Position { ..bond, quantity: Int.max_value() }) == :rejected(:too_large)
+}
+
+test "a haircut outside its band is the reason, whatever else is wrong" {
+  expect verdict(Position { ..bond, security: "FREE", issuer: "Bolt", rating: "B" })
+    is :rejected(:out_of_band(500, _))
+}
