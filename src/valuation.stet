@@ -55,7 +55,7 @@ pub fn value(holdings: [Holding], limit: Cents) -> Valuation {
 
   var market_value: Cents = 0, haircut_value: i128 = 0
   for holding in holdings {
-    market_value = market_value.checked_add(holding.market_value) else fail TooLarge {}
+    market_value = add(market_value, holding.market_value)
     haircut_value += i128(holding.market_value) * (whole - holding.haircut)
   }
 
@@ -69,19 +69,42 @@ pub fn value(holdings: [Holding], limit: Cents) -> Valuation {
   }
 }
 
-// Returns `exact * part / total` in whole cents, rounded down. `exact` is in ten-thousandths of a
+// Returns `exact * part / base` in whole cents, rounded down. `exact` is in ten-thousandths of a
 // cent.
-fn share_in_cents(exact: i128, part: Cents, total: Cents) -> Cents {
-  require part <= total, 0 <= exact <= i128(total) * whole
+fn share_in_cents(exact: i128, part: Cents, base: Cents) -> Cents {
+  require part <= base, 0 <= exact <= i128(base) * whole
   claim result <= part, result * whole <= exact
-  claim if total > 0 {
-    result * (total * whole) <= exact * part < (result + 1) * (total * whole)
+  claim if base > 0 {
+    result * (base * whole) <= exact * part < (result + 1) * (base * whole)
   }
 
-  if total == 0 { return 0 }
+  if base == 0 { return 0 }
 
   // `exact * part` may not fit even in an i128, so the cents and their fraction are scaled apart.
   cents = exact / whole
   fraction = exact % whole
-  Int((cents * part + fraction * part / whole) / total)
+  Int((cents * part + fraction * part / whole) / base)
 }
+
+pub fn total(valuations: [Valuation]) -> Valuation {
+  claim if succeeds {
+    result.market_value == valuations.sum(each => each.market_value)
+      and result.excess == valuations.sum(each => each.excess)
+      and result.haircut == valuations.sum(each => each.haircut)
+      and result.eligible == valuations.sum(each => each.eligible)
+  }
+
+  var sum = Valuation { market_value: 0, excess: 0, haircut: 0, eligible: 0 }
+  for each in valuations {
+    sum = Valuation {
+      market_value: add(sum.market_value, each.market_value),
+      excess: add(sum.excess, each.excess),
+      haircut: add(sum.haircut, each.haircut),
+      eligible: add(sum.eligible, each.eligible),
+    }
+  }
+
+  sum
+}
+
+fn add(a: Cents, b: Cents) -> Cents { a.checked_add(b) else fail TooLarge {} }
