@@ -1,0 +1,63 @@
+import ./schedule
+import ./valuation { Holding }
+
+const bond = Position {
+  security: "B1",
+  issuer: "Acme",
+  asset_class: "muni",
+  rating: "A",
+  quantity: 1200,
+}
+
+fn report_of(positions: [Screened]) -> Text {
+  day = time.Date.of(2027, 1, 7) else panic("that's a date")
+  render(day, assessment.assess(positions, Map.of_pairs([("Acme", 100_000)])), positions)
+}
+
+test "each amount is in its own column, and each rejection has a line" {
+  counted = Screened {
+    position: bond,
+    verdict: :counted(Holding { market_value: 150_000, haircut: 1000 }),
+  }
+
+  rejected = Screened { position: bond, verdict: :rejected(:no_band) }
+  expect report_of([rejected, counted]) == """
+    Collateral at the prices of 2027-01-07
+
+    Issuer     Limit  Market value  Excess  Haircut  Eligible
+    Acme    1,000.00      1,500.00  500.00   100.00    900.00
+    Total                 1,500.00  500.00   100.00    900.00
+
+    Rejected: 1 of 2 positions
+    Security  Issuer  Quantity  Reason
+    B1        Acme       1,200  the schedule has no band for muni rated A
+
+    """
+}
+
+test "an empty pledge has a total of nothing" {
+  expect report_of([]) == """
+    Collateral at the prices of 2027-01-07
+
+    Issuer  Limit  Market value  Excess  Haircut  Eligible
+    Total                  0.00    0.00     0.00      0.00
+
+    Rejected: 0 of 0 positions
+
+    """
+}
+
+test "a name in the pledge can't add a line to the report" {
+  position = Position { ..bond, security: "B1\nTotal 9,000.00", rating: "\u{1b}[2J" }
+  text = report_of([Screened { position, verdict: :rejected(:no_band) }])
+  expect text.lines().count(line => line.starts_with("Total")) == 1
+  expect not text.contains("\u{1b}")
+}
+
+test explain {
+  :unpriced("no file has it"), bond => "not priced: no file has it"
+  :out_of_band(-5, schedule.Band { low: 1, high: 2 }), bond => "its haircut of -5 bp is outside the band of 1 to 2 bp"
+  :no_limit, bond                   => "its issuer has no concentration limit"
+  :price_not_positive, bond         => "its price is less than a cent"
+  :too_large, bond                  => "its market value is too large to count"
+}
