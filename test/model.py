@@ -1,0 +1,86 @@
+#!/usr/bin/env python3
+"""Compares the built program, $PROGRAM, with a plain model of the spec, on random pledges.
+
+The last pledge is a large one. To try another size, give its number of positions as an argument.
+"""
+import math
+import os
+import random
+import re
+import subprocess
+import sys
+from collections import defaultdict, namedtuple
+from fractions import Fraction
+
+Position = namedtuple("Position", "security issuer asset_class rating quantity price_in_mills haircut")
+CATEGORIES = [(asset_class, rating) for asset_class in ["bond", "share"] for rating in ["A", "B", ""]]
+
+
+def generate(rng, size):
+    """Leaves one category and one issuer out of the desk's files, and favors the edges of bands."""
+    bands = {category: sorted(rng.choice([0, 10_000, rng.randint(0, 10_000)]) for _ in range(2))
+             for category in rng.sample(CATEGORIES, len(CATEGORIES) - 1)}
+    issuers = [f"I{n}" for n in range(3 + size // 20)]
+    most = rng.choice([30, 3000, 10**6])
+    limits = {issuer: rng.randint(0, most * most // 10) for issuer in issuers[1:]}
+
+    positions = []
+    for n in range(size):
+        category = rng.choice(CATEGORIES)
+        low, high = bands.get(category, (0, 0))
+        haircut = rng.choice([low - 1, low, high, high + 1] + [rng.randint(low, high)] * 4)
+        positions.append(
+            Position(f"S{n}", rng.choice(issuers), *category, rng.randint(1, most), rng.randint(0, most), haircut))
+    return bands, limits, positions
+
+
+def model(bands, limits, positions):
+    """Returns each issuer's amounts in cents, and the rejected securities."""
+    counted, rejected = defaultdict(list), []
+    for position in positions:
+        band = bands.get((position.asset_class, position.rating))
+        price = position.price_in_mills // 10
+        if band and band[0] <= position.haircut <= band[1] and position.issuer in limits and price > 0:
+            counted[position.issuer].append((price * position.quantity, position.haircut))
+        else:
+            rejected.append(position.security)
+
+    amounts = {}
+    for issuer, holdings in counted.items():
+        market_value = sum(value for value, _ in holdings)
+        excess = max(market_value - limits[issuer], 0)
+        remainders = [(value - Fraction(excess * value, market_value), haircut) for value, haircut in holdings]
+        eligible = math.floor(sum(value * (1 - Fraction(haircut, 10_000)) for value, haircut in remainders))
+        amounts[issuer] = [limits[issuer], market_value, excess, market_value - excess - eligible, eligible]
+    amounts["Total"] = [sum(row[column] for row in amounts.values()) for column in range(1, 5)]
+    return amounts, rejected
+
+
+def write_csv(path, header, rows):
+    with open(path, "w") as file:
+        print(header, file=file)
+        file.writelines(",".join(map(str, row)) + "\n" for row in rows)
+
+
+def run_program(bands, limits, positions):
+    """Returns what `model` does, as read from the program's report."""
+    os.makedirs("prices", exist_ok=True)
+    write_csv("schedule.csv", "asset_class,rating,min_bp,max_bp", ((*key, *band) for key, band in bands.items()))
+    write_csv("limits.csv", "issuer,limit", ((key, "%d.%02d" % divmod(cents, 100)) for key, cents in limits.items()))
+    write_csv("pledge.csv", "security,issuer,asset_class,rating,quantity", (position[:5] for position in positions))
+    write_csv("prices/2027-01-07.csv", "security,price,haircut_bp",
+              ((each.security, "%d.%03d" % divmod(each.price_in_mills, 1000), each.haircut) for each in positions))
+
+    arguments = "--date 2027-01-07 --prices prices --schedule schedule.csv --limits limits.csv pledge.csv"
+    report = subprocess.check_output([os.environ["PROGRAM"], *arguments.split()], text=True)
+    _, issuers, rejections = report.split("\n\n")
+    rows = [line.split() for line in issuers.splitlines()[1:]]
+    amounts = {name: [int(re.sub("[,.]", "", cell)) for cell in cells] for name, *cells in rows}
+    return amounts, [line.split()[0] for line in rejections.splitlines()[2:]]
+
+
+large = int(sys.argv[1]) if len(sys.argv) > 1 else 100_000
+for seed, size in enumerate([*range(100), large]):
+    inputs = generate(random.Random(seed), size)
+    if run_program(*inputs) != model(*inputs):
+        sys.exit(f"the program and the model differ on seed {seed}, with {size} positions")
