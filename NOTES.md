@@ -18,3 +18,23 @@
 4. Every amount is in whole cents, and no rounding favors the pledger.
 5. Every position is either counted once or listed as rejected, with its reason.
 6. The Python module is handed only the folder of price files.
+
+## Other rules
+- A position is also rejected if the schedule has no band for it, the module can't price it, its
+  issuer has no limit, its price is under a cent, or its market value is too large to count. Only the
+  first reason is given: no band, not priced, out of band, and then the others in that order.
+- The module isn't asked about a position that has no band.
+- The module can't price a security that's missing from the day's files, has two different quotes
+  there, or has a price that isn't a plain decimal or a haircut that isn't a whole number. Another
+  day's prices never stand in.
+- Rejected positions use up none of their issuer's limit.
+- Names match exactly, apart from spaces around them. So "ACME" doesn't get the limit of "Acme", and
+  a blank rating matches only a blank one.
+- The pledge is believed about each security's issuer, asset class and rating.
+- A security may be pledged on several lines, and each counts. The pledge is refused if they differ
+  in issuer, asset class or rating.
+- Nothing is valued if the schedule or the limits name something twice, a row in one of them or in
+  the pledge is invalid, the day has no price files, or one of those is damaged, as by a short row.
+- Nothing is valued if the total market value is over 92,233,720,368,547,758.07.
+- Issuers are listed in the order that the pledge first names them. One with no counted position
+  appears only among the rejections.
