@@ -14,10 +14,23 @@ fn with_sample(scene: fn()) {
   )
 }
 
-fn check(pledge_file: Str = "pledge", day: Str = "2027-01-07") -> CommandResult {
+fn check(
+  pledge_file: Str = "pledge",
+  day: Str = "2027-01-07",
+  prices: Str = "prices",
+) -> CommandResult {
   run_command(
-    "--date {day} --prices testdata/prices --schedule schedule --limits limits {pledge_file}"
+    "--date {day} --prices testdata/{prices} --schedule schedule --limits limits {pledge_file}"
   )
+}
+
+// Expects this report, below its title, for a pledge that's valued by a folder in testdata/.
+fn expect_report(prices: Str, rows: [Str], tables: Str) {
+  with_sample(() => {
+    write_file("pledge", "security,issuer,asset_class,rating,quantity\n{rows.join("\n")}\n")
+    expect check(prices: prices)
+      == CommandResult { stdout: "Collateral at the prices of 2027-01-07\n\n{tables}\n" }
+  })
 }
 
 fn refusal(message: Str) -> CommandResult {
@@ -45,6 +58,49 @@ test "the sample pledge is valued" with scenarios {
         """,
     }
   })
+}
+
+test "the excess comes from the highest haircut, which may be set aside in part" with scenarios {
+  rows = [
+    "ACME,Acme,equity,,10000", "ACME-2035,Acme,corporate,A,300", "ACME-2030,Acme,corporate,A,500",
+  ]
+  expect_report("three-haircuts", rows, """
+    Issuer         Limit  Market value      Excess     Haircut    Eligible
+    Acme    1,000,000.00  1,300,000.00  300,000.00  102,000.00  898,000.00
+    Total                 1,300,000.00  300,000.00  102,000.00  898,000.00
+
+    Rejected: 0 of 3 positions
+    """)
+}
+
+test "the rest of the excess comes from the next highest haircut" with scenarios {
+  rows = [
+    "ACME-2030,Acme,corporate,A,700", "ACME,Acme,equity,,1000", "ACME-2035,Acme,corporate,A,600",
+  ]
+  expect_report("three-haircuts", rows, """
+    Issuer         Limit  Market value      Excess    Haircut    Eligible
+    Acme    1,000,000.00  1,350,000.00  350,000.00  62,000.00  938,000.00
+    Total                 1,350,000.00  350,000.00  62,000.00  938,000.00
+
+    Rejected: 0 of 3 positions
+    """)
+}
+
+test "none of the excess comes from a rejected position" with scenarios {
+  rows = [
+    "ACME-2030,Acme,corporate,A,900", "ACME-2035,Acme,corporate,A,500",
+    "ACME-W,Acme,equity,,1000000", "ACME,Acme,equity,,4000",
+  ]
+  expect_report("two-rejected", rows, """
+    Issuer         Limit  Market value      Excess    Haircut    Eligible
+    Acme    1,000,000.00  1,100,000.00  100,000.00  70,000.00  930,000.00
+    Total                 1,100,000.00  100,000.00  70,000.00  930,000.00
+
+    Rejected: 2 of 4 positions
+    Security   Issuer   Quantity  Reason
+    ACME-2035  Acme          500  its haircut of 399 bp is outside the band of 400 to 1000 bp
+    ACME-W     Acme    1,000,000  its price is less than a cent
+    """)
 }
 
 test "a file that can't be used is named, and nothing is valued" with scenarios {

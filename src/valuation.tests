@@ -25,6 +25,15 @@ test "holdings share the excess by their market value, in any order" {
   expect eligible([holding(1000, 4000), holding(3000, 0)], 2000) == 1500 + 300
 }
 
+test "shares that are added to a full limit of bonds take nothing from them" {
+  bonds = holding(100_000_000, 500)
+  expect eligible([bonds], 100_000_000) == 95_000_000
+
+  // Whether or not the shares' value was rounded down.
+  shares = holding(each(98_300_000, 98_000_000), 2500)
+  expect eligible([bonds, shares], 100_000_000) == 95_000_000
+}
+
 test "a part of a cent is never eligible" {
   expect eligible([holding(9999, 1)], 9999) == 9998  // 9,998.0001
   expect eligible([holding(1, 1)], 1) == 0           // 0.9999
