@@ -69,6 +69,24 @@ pub fn value(holdings: [Holding], limit: Cents) -> Valuation {
   }
 }
 
+pub proof fn another_holding_never_lowers_eligible(holdings: [Holding], at: Int, limit: Cents) {
+  require 0 <= at < holdings.size, market_value_of(holdings) <= Int.max_value()
+  claim value(holdings.without(at), limit).eligible <= value(holdings, limit).eligible
+}
+
+pub proof fn more_market_value_never_lowers_eligible(
+  less: [Holding],
+  more: [Holding],
+  limit: Cents,
+) {
+  require less.size == more.size, market_value_of(more) <= Int.max_value()
+  require every i in 0..less.size {
+    less[i].haircut == more[i].haircut and less[i].market_value <= more[i].market_value
+  }
+
+  claim value(less, limit).eligible <= value(more, limit).eligible
+}
+
 // Returns `exact * part / base` in whole cents, rounded down. `exact` is in ten-thousandths of a
 // cent.
 fn share_in_cents(exact: i128, part: Cents, base: Cents) -> Cents {

@@ -10,9 +10,10 @@ import re
 import subprocess
 import sys
 from collections import defaultdict, namedtuple
+from decimal import Decimal
 from fractions import Fraction
 
-Position = namedtuple("Position", "security issuer asset_class rating quantity price_in_mills haircut")
+Position = namedtuple("Position", "security issuer asset_class rating quantity price haircut")
 CATEGORIES = [(asset_class, rating) for asset_class in ["bond", "share"] for rating in ["A", "B", ""]]
 
 
@@ -29,8 +30,8 @@ def generate(rng, size):
         category = rng.choice(CATEGORIES)
         low, high = bands.get(category, (0, 0))
         haircut = rng.choice([low - 1, low, high, high + 1] + [rng.randint(low, high)] * 4)
-        positions.append(
-            Position(f"S{n}", rng.choice(issuers), *category, rng.randint(1, most), rng.randint(0, most), haircut))
+        price = Decimal(rng.randint(0, most)) / 1000
+        positions.append(Position(f"S{n}", rng.choice(issuers), *category, rng.randint(1, most), price, haircut))
     return bands, limits, positions
 
 
@@ -39,7 +40,7 @@ def model(bands, limits, positions):
     counted, rejected = defaultdict(list), []
     for position in positions:
         band = bands.get((position.asset_class, position.rating))
-        price = position.price_in_mills // 10
+        price = math.floor(position.price * 100)
         if band and band[0] <= position.haircut <= band[1] and position.issuer in limits and price > 0:
             counted[position.issuer].append((price * position.quantity, position.haircut))
         else:
@@ -69,7 +70,7 @@ def run_program(bands, limits, positions):
     write_csv("limits.csv", "issuer,limit", ((key, "%d.%02d" % divmod(cents, 100)) for key, cents in limits.items()))
     write_csv("pledge.csv", "security,issuer,asset_class,rating,quantity", (position[:5] for position in positions))
     write_csv("prices/2027-01-07.csv", "security,price,haircut_bp",
-              ((each.security, "%d.%03d" % divmod(each.price_in_mills, 1000), each.haircut) for each in positions))
+              ((each.security, f"{each.price:f}", each.haircut) for each in positions))
 
     arguments = "--date 2027-01-07 --prices prices --schedule schedule.csv --limits limits.csv pledge.csv"
     report = subprocess.check_output([os.environ["PROGRAM"], *arguments.split()], text=True)
@@ -79,8 +80,9 @@ def run_program(bands, limits, positions):
     return amounts, [line.split()[0] for line in rejections.splitlines()[2:]]
 
 
-large = int(sys.argv[1]) if len(sys.argv) > 1 else 100_000
-for seed, size in enumerate([*range(100), large]):
-    inputs = generate(random.Random(seed), size)
-    if run_program(*inputs) != model(*inputs):
-        sys.exit(f"the program and the model differ on seed {seed}, with {size} positions")
+if __name__ == "__main__":
+    large = int(sys.argv[1]) if len(sys.argv) > 1 else 100_000
+    for seed, size in enumerate([*range(100), large]):
+        inputs = generate(random.Random(seed), size)
+        if run_program(*inputs) != model(*inputs):
+            sys.exit(f"the program and the model differ on seed {seed}, with {size} positions")
