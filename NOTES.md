@@ -1,12 +1,6 @@
 # Notes
 
 ## Open questions
-- **Which of an issuer's positions does its excess come from?** It matters when their haircuts
-  differ. For now each gives up the same share of its market value, so the order of the pledge makes
-  no difference. It follows that adding a position with a high haircut to an issuer that is already
-  at its limit lowers that issuer's eligible value.
-- **Is a concentration limit an amount, or a share of the pledge?** For now it's an amount of market
-  value.
 - **Is a price an amount, and so in whole cents?** For now it is. The price of one share or one bond
   is rounded down to a cent before it's multiplied by the quantity.
 
@@ -15,11 +9,17 @@
    price.
 2. An issuer's excess is taken from its market value once, and only the remainder is haircut.
 3. An issuer's eligible value is never more than its limit, or than its value after haircuts.
-4. Every amount is in whole cents, and no rounding favors the pledger.
+4. Every amount is in whole cents, and no rounding favors the pledger. No issuer's eligible value is
+   more than it would be with exact prices and no rounding anywhere.
 5. Every position is either counted once or listed as rejected, with its reason.
 6. The Python module is handed only the folder of price files.
+7. Adding a position, or raising a counted position's quantity or price, never lowers an issuer's
+   eligible value, short of amounts too large to count.
 
 ## Other rules
+- An issuer's excess comes from its counted positions with the highest haircuts first, and a position
+  may be set aside in part. What remains of each is haircut at its own rate, and the issuer's sum is
+  rounded down to a cent, once. The order of the pledge changes no amount.
 - A position is also rejected if the schedule has no band for it, the module can't price it, its
   issuer has no limit, its price is under a cent, or its market value is too large to count. Only the
   first reason is given: no band, not priced, out of band, and then the others in that order.

@@ -13,11 +13,11 @@ It prints:
 
     Collateral at the prices of 2027-01-07
 
-    Issuer           Limit  Market value      Excess     Haircut      Eligible
-    Treasury  5,000,000.00  1,990,300.00        0.00   39,806.00  1,950,494.00
-    Acme      1,000,000.00  1,500,000.00  500,000.00   90,000.00    910,000.00
-    Bolt        250,000.00      4,119.21        0.00      720.87      3,398.34
-    Total                   3,494,419.21  500,000.00  130,526.87  2,863,892.34
+    Issuer           Limit  Market value      Excess    Haircut      Eligible
+    Treasury  5,000,000.00  1,990,300.00        0.00  39,806.00  1,950,494.00
+    Acme      1,000,000.00  1,500,000.00  500,000.00  50,000.00    950,000.00
+    Bolt        250,000.00      4,119.21        0.00     720.87      3,398.34
+    Total                   3,494,419.21  500,000.00  90,526.87  2,903,892.34
 
     Rejected: 3 of 7 positions
     Security   Issuer  Quantity  Reason
@@ -48,8 +48,12 @@ A day's price files are all those in the folder that are named `YYYY-MM-DD*.csv`
   its haircut is the one that came with that price.
 - Each issuer is valued on all of its counted positions and no others, against its own limit.
 - Its excess, haircut and eligible value add up to its market value, so no cent comes off twice.
-- Its eligible value is exactly the remainder after haircuts, rounded down to a cent. That's never
-  more than its limit, or than its whole market value after haircuts.
+- Its eligible value is exactly what remains after the excess is taken from the highest haircuts, with
+  each part haircut at its own rate, and the sum rounded down to a cent. That's never more than its
+  limit, or than its whole market value after haircuts.
+- Another counted position, or more market value in one, never lowers an issuer's eligible value, as
+  long as the amounts can be counted. The order of its positions changes no amount.
+- Rounding market values down never makes more eligible than the exact ones would.
 - The total eligible value and the total excess are the sums of the issuers'.
 
 ## What's checked as it runs
@@ -66,3 +70,4 @@ A day's price files are all those in the folder that are named `YYYY-MM-DD*.csv`
 Reading the files, the Python code and its rounding of prices, the reason given for each rejection,
 the layout of the report, and that a sound pledge isn't refused. test/model.py compares the built
 program with a plain model on random pledges, of up to 100,000 positions.
+test/compare_pledges.py checks that it never values a pledge above a larger or an unrounded one.

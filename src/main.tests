@@ -43,11 +43,11 @@ test "the sample pledge is valued" with scenarios {
       stdout: """
         Collateral at the prices of 2027-01-07
 
-        Issuer           Limit  Market value      Excess     Haircut      Eligible
-        Treasury  5,000,000.00  1,990,300.00        0.00   39,806.00  1,950,494.00
-        Acme      1,000,000.00  1,500,000.00  500,000.00   90,000.00    910,000.00
-        Bolt        250,000.00      4,119.21        0.00      720.87      3,398.34
-        Total                   3,494,419.21  500,000.00  130,526.87  2,863,892.34
+        Issuer           Limit  Market value      Excess    Haircut      Eligible
+        Treasury  5,000,000.00  1,990,300.00        0.00  39,806.00  1,950,494.00
+        Acme      1,000,000.00  1,500,000.00  500,000.00  50,000.00    950,000.00
+        Bolt        250,000.00      4,119.21        0.00     720.87      3,398.34
+        Total                   3,494,419.21  500,000.00  90,526.87  2,903,892.34
 
         Rejected: 3 of 7 positions
         Security   Issuer  Quantity  Reason

@@ -1,6 +1,8 @@
 // Values one issuer's collateral: first the concentration limit, and then the haircuts.
 must only panic explicitly
 
+part proofs/valuation
+
 import ./money { BasisPoints, Cents, whole }
 
 // A position that counts.
@@ -22,25 +24,38 @@ pub spec fn exact_haircut_value(holdings: [Holding]) -> Int {
   holdings.sum(holding => holding.market_value * (10_000 - holding.haircut))
 }
 
+// A holding for proofs, whose market value may be in as small a part of a cent as its price needs.
+pub spec data ExactHolding { market_value: Int, haircut: Int }
+
+pub spec fn as_exact(holding: Holding) -> ExactHolding {
+  ExactHolding { market_value: holding.market_value, haircut: holding.haircut }
+}
+
+// The market value of the holdings whose haircut is this or lower.
+pub spec fn value_up_to(haircut: Int, holdings: [ExactHolding]) -> Int {
+  holdings.sum(holding => if holding.haircut <= haircut { holding.market_value } else { 0 })
+}
+
+// The eligible value with no rounding, in ten-thousandths of the market value's unit.
+//
+// Higher haircuts are set aside first, so the holdings up to any haircut give up only what they are
+// over the limit by themselves. Each term is what remains of them. So what remains at 500 bp is in
+// 9,500 of the terms.
+pub spec fn exact_eligible(holdings: [ExactHolding], limit: Int) -> Int {
+  range_list(0, 10_000).sum(haircut => min(value_up_to(haircut, holdings), limit))
+}
+
 // Whether this is the one right valuation of these holdings.
 pub spec fn is_valuation_of(valuation: Valuation, holdings: [Holding], limit: Int) -> Bool {
   market_value = market_value_of(holdings)
-  remainder = min(market_value, limit)
-
-  // The exact eligible value is this fraction, in cents.
-  numerator = exact_haircut_value(holdings) * remainder
-  denominator = market_value * 10_000
-
   valuation.market_value == market_value
     and valuation.excess == max(market_value - limit, 0)
-    and valuation.haircut + valuation.eligible == remainder
-    and if market_value > 0 {
-      valuation.eligible * denominator <= numerator < (valuation.eligible + 1) * denominator
-    }
+    and valuation.haircut + valuation.eligible == min(market_value, limit)
+    and valuation.eligible == exact_eligible(holdings.map(as_exact), limit) / 10_000
 }
 
-// Every holding gives up the same share of its market value to the excess. So the eligible value is
-// the haircut value times remainder / market value, which is rounded down just once.
+// The excess comes from the highest haircuts first, so the limit is filled from the lowest. What
+// remains of each holding is haircut at its own rate, and the sum is rounded down just once.
 pub fn value(holdings: [Holding], limit: Cents) -> Valuation {
   claim fails == (market_value_of(holdings) > Int.max_value())
   claim if succeeds { is_valuation_of(result, holdings, limit) }
@@ -53,14 +68,26 @@ pub fn value(holdings: [Holding], limit: Cents) -> Valuation {
   claim if succeeds { result.eligible <= limit }
   claim if succeeds { result.eligible * 10_000 <= exact_haircut_value(holdings) }
 
-  var market_value: Cents = 0, haircut_value: i128 = 0
-  for holding in holdings {
+  lowest_first = holdings.sorted_by(holding => holding.haircut)
+  var market_value: Cents = 0, remainder: Cents = 0, haircut_value: i128 = 0
+  proof nothing_is_eligible(limit)
+  for at, holding in lowest_first {
+    invariant market_value == market_value_of(lowest_first[..at])
+    invariant remainder == min(market_value, limit)
+    invariant haircut_value == exact_eligible(lowest_first[..at].map(as_exact), limit)
+    invariant 0 <= haircut_value <= remainder * 10_000
+    invariant haircut_value <= exact_haircut_value(lowest_first[..at])
+
+    proof highest_haircut_gets_what_is_left(lowest_first[..at], holding, limit)
+    prove lowest_first[..at + 1] == lowest_first[..at] + [holding]
     market_value = add(market_value, holding.market_value)
-    haircut_value += i128(holding.market_value) * (whole - holding.haircut)
+    kept = min(holding.market_value, limit - remainder)
+    remainder += kept
+    haircut_value += i128(kept) * (whole - holding.haircut)
   }
 
-  remainder = min(market_value, limit)
-  eligible = share_in_cents(haircut_value, remainder, market_value)
+  proof order_is_ignored(lowest_first, holdings, limit)
+  eligible = Int(haircut_value / whole)
   Valuation {
     market_value,
     excess: market_value - remainder,
@@ -69,9 +96,18 @@ pub fn value(holdings: [Holding], limit: Cents) -> Valuation {
   }
 }
 
+pub proof fn order_changes_no_amount(a: [Holding], b: [Holding], limit: Cents) {
+  require is_permutation(a, b), market_value_of(a) <= Int.max_value()
+  claim value(a, limit) == value(b, limit)
+
+  order_is_ignored(a, b, limit)
+}
+
 pub proof fn another_holding_never_lowers_eligible(holdings: [Holding], at: Int, limit: Cents) {
   require 0 <= at < holdings.size, market_value_of(holdings) <= Int.max_value()
   claim value(holdings.without(at), limit).eligible <= value(holdings, limit).eligible
+
+  removing_never_adds(holdings, at, limit)
 }
 
 pub proof fn more_market_value_never_lowers_eligible(
@@ -85,23 +121,28 @@ pub proof fn more_market_value_never_lowers_eligible(
   }
 
   claim value(less, limit).eligible <= value(more, limit).eligible
+
+  market_value_grows(less, more)
+  exact_eligible_grows(less, more.map(as_exact), 1, limit)
 }
 
-// Returns `exact * part / base` in whole cents, rounded down. `exact` is in ten-thousandths of a
-// cent.
-fn share_in_cents(exact: i128, part: Cents, base: Cents) -> Cents {
-  require part <= base, 0 <= exact <= i128(base) * whole
-  claim result <= part, result * whole <= exact
-  claim if base > 0 {
-    result * (base * whole) <= exact * part < (result + 1) * (base * whole)
+// Rounding market values down, by any amount, never makes more eligible than the exact ones would.
+// Those are in `parts` of a cent, so they can be for prices with any number of places.
+pub proof fn rounding_never_raises_eligible(
+  rounded: [Holding],
+  exact: [ExactHolding],
+  parts: Int,
+  limit: Cents,
+) {
+  require parts >= 1, rounded.size == exact.size, market_value_of(rounded) <= Int.max_value()
+  require every i in 0..rounded.size {
+    rounded[i].haircut == exact[i].haircut
+      and rounded[i].market_value * parts <= exact[i].market_value
   }
 
-  if base == 0 { return 0 }
+  claim value(rounded, limit).eligible * 10_000 * parts <= exact_eligible(exact, limit * parts)
 
-  // `exact * part` may not fit even in an i128, so the cents and their fraction are scaled apart.
-  cents = exact / whole
-  fraction = exact % whole
-  Int((cents * part + fraction * part / whole) / base)
+  exact_eligible_grows(rounded, exact, parts, limit)
 }
 
 pub fn total(valuations: [Valuation]) -> Valuation {

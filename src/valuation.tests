@@ -20,9 +20,14 @@ test "the excess isn't haircut as well" {
     == Valuation { market_value: 1500, excess: 500, haircut: 100, eligible: 900 }
 }
 
-test "holdings share the excess by their market value, in any order" {
-  expect eligible([holding(3000, 0), holding(1000, 4000)], 2000) == 1500 + 300
-  expect eligible([holding(1000, 4000), holding(3000, 0)], 2000) == 1500 + 300
+test "the excess comes from the highest haircut, in any order" {
+  expect eligible([holding(3000, 0), holding(1000, 4000)], 2000) == 2000
+  expect eligible([holding(1000, 4000), holding(3000, 0)], 2000) == 2000
+}
+
+test "it makes no difference which of two equal haircuts is set aside" {
+  expect eligible([holding(700, 1000), holding(100, 0), holding(300, 1000)], 600) == 100 + 450
+  expect eligible([holding(300, 1000), holding(100, 0), holding(700, 1000)], 600) == 100 + 450
 }
 
 test "shares that are added to a full limit of bonds take nothing from them" {
@@ -40,7 +45,7 @@ test "a part of a cent is never eligible" {
 }
 
 test "there is only one rounding" {
-  // Rounding the haircut value of 900.9 before taking its share would give 899.
+  // Rounding the haircut value of 900.9 and then scaling it to the limit would give 899.
   expect eligible([holding(1001, 1000)], 1000) == 900
   expect eligible([holding(1, 5000), holding(1, 5000)], 2) == 1
 }

@@ -50,7 +50,11 @@ def model(bands, limits, positions):
     for issuer, holdings in counted.items():
         market_value = sum(value for value, _ in holdings)
         excess = max(market_value - limits[issuer], 0)
-        remainders = [(value - Fraction(excess * value, market_value), haircut) for value, haircut in holdings]
+        remainders, unmet = [], excess
+        for value, haircut in sorted(holdings, key=lambda holding: -holding[1]):
+            set_aside = min(value, unmet)
+            unmet -= set_aside
+            remainders.append((value - set_aside, haircut))
         eligible = math.floor(sum(value * (1 - Fraction(haircut, 10_000)) for value, haircut in remainders))
         amounts[issuer] = [limits[issuer], market_value, excess, market_value - excess - eligible, eligible]
     amounts["Total"] = [sum(row[column] for row in amounts.values()) for column in range(1, 5)]
