@@ -16,11 +16,7 @@ proof fn value_up_to_in_cents(haircut: Int, holdings: [Holding]) {
     == holdings.sum(holding => if holding.haircut <= haircut { holding.market_value } else { 0 })
 }
 
-proof fn nothing_is_eligible(limit: Cents) {
-  claim exact_eligible([], limit) == 0
-
-  sum_bounds(range_list(0, 10_000), haircut => min(value_up_to(haircut, []), limit), 0, 0)
-}
+proof fn nothing_is_eligible(limit: Cents) { claim exact_eligible([], limit) == 0 }
 
 proof fn highest_haircut_gets_what_is_left(lower: [Holding], next: Holding, limit: Cents) {
   require every holding in lower { holding.haircut <= next.haircut }
@@ -53,56 +49,22 @@ proof fn highest_haircut_in_first_terms(
   if count > 0 {
     last = count - 1
     highest_haircut_in_first_terms(last, lower, next, limit, kept)
-    value_up_to_in_cents(last, lower)
     value_up_to_in_cents(last, lower + [next])
     prove if next.haircut <= last {
       value_up_to(last, lower.map(as_exact)) == market_value_of(lower)
     }
-
-    prove remainder_up_to(last, lower + [next], limit)
-      == remainder_up_to(last, lower, limit) + if next.haircut <= last { kept } else { 0 }
-    prove range_list(0, count) == range_list(0, last) + [last]
-    prove first_terms(count, lower, limit)
-      == first_terms(last, lower, limit) + remainder_up_to(last, lower, limit)
-    prove first_terms(count, lower + [next], limit)
-      == first_terms(last, lower + [next], limit) + remainder_up_to(last, lower + [next], limit)
   }
 }
 
 proof fn order_is_ignored(a: [Holding], b: [Holding], limit: Int) {
   require is_permutation(a, b)
   claim exact_eligible(a.map(as_exact), limit) == exact_eligible(b.map(as_exact), limit)
-  prove every haircut: Int {
-    value_up_to(haircut, a.map(as_exact)) == value_up_to(haircut, b.map(as_exact))
-  } by {
-    value_up_to_in_cents(haircut, a)
-    value_up_to_in_cents(haircut, b)
-  }
-
-  sum_same(
-    range_list(0, 10_000),
-    haircut => min(value_up_to(haircut, a.map(as_exact)), limit),
-    haircut => min(value_up_to(haircut, b.map(as_exact)), limit),
-  )
 }
 
 proof fn removing_never_adds(holdings: [Holding], at: Int, limit: Int) {
   require 0 <= at < holdings.size
   claim exact_eligible(holdings.without(at).map(as_exact), limit)
     <= exact_eligible(holdings.map(as_exact), limit)
-  prove every haircut: Int {
-    value_up_to(haircut, holdings.without(at).map(as_exact))
-      <= value_up_to(haircut, holdings.map(as_exact))
-  } by {
-    value_up_to_in_cents(haircut, holdings.without(at))
-    value_up_to_in_cents(haircut, holdings)
-  }
-
-  sum_le(
-    range_list(0, 10_000),
-    haircut => min(value_up_to(haircut, holdings.without(at).map(as_exact)), limit),
-    haircut => min(value_up_to(haircut, holdings.map(as_exact)), limit),
-  )
 }
 
 proof fn market_value_grows(less: [Holding], more: [Holding]) {
@@ -128,10 +90,6 @@ proof fn value_up_to_grows(haircut: Int, less: [Holding], more: [ExactHolding], 
   if less.size > 0 {
     last = less.size - 1
     value_up_to_grows(haircut, less[..last], more[..last], parts)
-    value_up_to_in_cents(haircut, less)
-    value_up_to_in_cents(haircut, less[..last])
-    prove less == less[..last] + [less[last]]
-    prove more == more[..last] + [more[last]]
   }
 }
 
