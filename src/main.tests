@@ -103,6 +103,52 @@ test "none of the excess comes from a rejected position" with scenarios {
     """)
 }
 
+test "a price needn't be whole cents" with scenarios {
+  rows = ["T-2031,Treasury,government,AAA,2000"]
+  expect_report("prices", rows, """
+    Issuer           Limit  Market value  Excess    Haircut      Eligible
+    Treasury  5,000,000.00  1,990,312.50    0.00  39,806.25  1,950,506.25
+    Total                   1,990,312.50    0.00  39,806.25  1,950,506.25
+
+    Rejected: 0 of 1 position
+    """)
+}
+
+test "shares at a part of a cent are set aside at their true value" with scenarios {
+  rows = ["ACME-2030,Acme,corporate,A,1000", "ACME,Acme,equity,,400000"]
+  expect_report("part-of-a-cent", rows, """
+    Issuer         Limit  Market value      Excess    Haircut    Eligible
+    Acme    1,000,000.00  1,983,000.00  983,000.00  50,000.00  950,000.00
+    Total                 1,983,000.00  983,000.00  50,000.00  950,000.00
+
+    Rejected: 0 of 2 positions
+    """)
+}
+
+test "a price counts to eight places, and each line is rounded down by itself" with scenarios {
+  rows = ["ACME,Acme,equity,,3", "ACME,Acme,equity,,3", "ACME-B,Acme,equity,,10000000"]
+  expect_report("nine-places", rows, """
+    Issuer         Limit  Market value  Excess    Haircut    Eligible
+    Acme    1,000,000.00    200,061.90    0.00  40,012.38  160,049.52
+    Total                   200,061.90    0.00  40,012.38  160,049.52
+
+    Rejected: 0 of 3 positions
+    """)
+}
+
+test "quotes that differ by less than a cent disagree" with scenarios {
+  rows = ["ACME-2030,Acme,corporate,A,10", "ACME-2035,Acme,corporate,A,10"]
+  expect_report("close-quotes", rows, """
+    Issuer         Limit  Market value  Excess  Haircut  Eligible
+    Acme    1,000,000.00      9,901.25    0.00   495.07  9,406.18
+    Total                     9,901.25    0.00   495.07  9,406.18
+
+    Rejected: 1 of 2 positions
+    Security   Issuer  Quantity  Reason
+    ACME-2030  Acme          10  not priced: the price files disagree about it
+    """)
+}
+
 test "a file that can't be used is named, and nothing is valued" with scenarios {
   with_sample(() => {
     expect check("missing") == refusal("missing: no such file or folder")
