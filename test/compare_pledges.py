@@ -53,11 +53,22 @@ class ComparePledges(unittest.TestCase):
         lower = [issuer for issuer in before if after[issuer] < before[issuer] * scale]
         self.assertEqual(len(lower), 0, f"issuers such as {lower[:3]}")
 
+    def assert_same_amounts(self, pledge, other):
+        before, after = amounts(pledge), amounts(other)
+        changed = [issuer for issuer in LIMITS if after[issuer] != before[issuer]]
+        self.assertEqual(len(changed), 0, f"issuers such as {changed[:3]}")
+
     def test_no_rounding_favors_the_pledger(self):
         # At this scale every price is in whole cents, so no price or market value is rounded.
         scale = 10 ** (PLACES - 2)
         pledge = [each._replace(price=each.price * scale) for each in PLEDGE]
         self.assert_worth_as_much(pledge, {issuer: limit * scale for issuer, limit in LIMITS.items()}, scale)
+
+    def test_a_share_split_changes_no_amount(self):
+        # A 100-for-1 split, of shares whose prices still fit in eight places afterward.
+        after = [each._replace(price=round(each.price, 8), quantity=each.quantity * 100) for each in PLEDGE]
+        before = [each._replace(price=each.price * 100, quantity=each.quantity // 100) for each in after]
+        self.assert_same_amounts(before, after)
 
     def test_another_position_never_gets_less(self):
         self.assert_worth_as_much(PLEDGE + [draw_position(f"{issuer}-new", issuer) for issuer in LIMITS])
@@ -70,7 +81,7 @@ class ComparePledges(unittest.TestCase):
         self.assert_worth_as_much(with_some_changed(lambda each: each._replace(price=each.price + draw_price())))
 
     def test_the_order_changes_no_amount(self):
-        self.assertEqual(amounts(rng.sample(PLEDGE, len(PLEDGE))), amounts(PLEDGE))
+        self.assert_same_amounts(PLEDGE, rng.sample(PLEDGE, len(PLEDGE)))
 
 
 unittest.main()

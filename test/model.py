@@ -10,7 +10,7 @@ import re
 import subprocess
 import sys
 from collections import defaultdict, namedtuple
-from decimal import Decimal
+from decimal import ROUND_DOWN, Decimal
 from fractions import Fraction
 
 Position = namedtuple("Position", "security issuer asset_class rating quantity price haircut")
@@ -30,7 +30,8 @@ def generate(rng, size):
         category = rng.choice(CATEGORIES)
         low, high = bands.get(category, (0, 0))
         haircut = rng.choice([low - 1, low, high, high + 1] + [rng.randint(low, high)] * 4)
-        price = Decimal(rng.randint(0, most)) / 1000
+        places = rng.randint(3, 12)
+        price = Decimal(rng.randint(0, most * 10 ** (places - 3))).scaleb(-places)
         positions.append(Position(f"S{n}", rng.choice(issuers), *category, rng.randint(1, most), price, haircut))
     return bands, limits, positions
 
@@ -40,9 +41,9 @@ def model(bands, limits, positions):
     counted, rejected = defaultdict(list), []
     for position in positions:
         band = bands.get((position.asset_class, position.rating))
-        price = math.floor(position.price * 100)
-        if band and band[0] <= position.haircut <= band[1] and position.issuer in limits and price > 0:
-            counted[position.issuer].append((price * position.quantity, position.haircut))
+        price = Fraction(position.price.quantize(Decimal("0.00000001"), ROUND_DOWN))
+        if band and band[0] <= position.haircut <= band[1] and position.issuer in limits and price * 100 >= 1:
+            counted[position.issuer].append((math.floor(price * 100 * position.quantity), position.haircut))
         else:
             rejected.append(position.security)
 

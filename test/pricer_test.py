@@ -1,7 +1,9 @@
 #!/usr/bin/env python3
 """Tests the pricing module by itself, on real files."""
 import datetime
+import itertools
 import pathlib
+import random
 import sys
 import tempfile
 import unittest
@@ -47,6 +49,18 @@ class PricerTest(unittest.TestCase):
         self.assertEqual(quote(b"A,1.5,10\nA,1.50,10\n"), (150, 10))
         self.assertRaisesRegex(NoQuote, "disagree", quote, b"A,1,10\nA,2,10\n")
         self.assertRaisesRegex(NoQuote, "disagree", quote, b"A,1,10\nA,1,11\n")
+
+    def test_prices_disagree_just_if_they_differ_within_eight_places(self):
+        rng = random.Random(0)
+        for sign, place, _ in itertools.product([b"", b"-"], range(1, 13), range(10)):
+            digits = bytearray(rng.choice(b"0059") for _ in range(12))
+            other = digits.copy()
+            other[place - 1] = rng.choice(b"1234678")
+            rows = b"A,%s1.%s,10\nA,%s1.%s,10\n" % (sign, digits, sign, other)
+            if place <= 8:
+                self.assertRaisesRegex(NoQuote, "disagree", quote, rows)
+            else:
+                self.assertEqual(quote(rows), quote(b"A,%s1.%s,10\n" % (sign, digits[:8])))
 
     def test_a_bad_number_spoils_only_its_security(self):
         for price in [b"", b"n/a", b"NaN", b"1e3", b"1_000", b"1/2"]:
