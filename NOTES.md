@@ -1,8 +1,7 @@
 # Notes
 
 ## Open questions
-- **Is a price an amount, and so in whole cents?** For now it is. The price of one share or one bond
-  is rounded down to a cent before it's multiplied by the quantity.
+None.
 
 ## Rules that must always hold
 1. A position whose haircut is outside its schedule band is rejected and never counted, whatever its
@@ -17,6 +16,9 @@
    eligible value, short of amounts too large to count.
 
 ## Other rules
+- A price is a rate, and needn't be whole cents. It counts to eight decimal places, and later digits
+  are dropped. Each pledge line's market value is its quantity times that price, rounded down to a
+  cent.
 - An issuer's excess comes from its counted positions with the highest haircuts first, and a position
   may be set aside in part. What remains of each is haircut at its own rate, and the issuer's sum is
   rounded down to a cent, once. The order of the pledge changes no amount.
@@ -26,7 +28,7 @@
 - The module isn't asked about a position that has no band.
 - The module can't price a security that's missing from the day's files, has two different quotes
   there, or has a price that isn't a plain decimal or a haircut that isn't a whole number. Another
-  day's prices never stand in.
+  day's prices never stand in. Two prices differ only if they do within those eight places.
 - Rejected positions use up none of their issuer's limit.
 - Names match exactly, apart from spaces around them. So "ACME" doesn't get the limit of "Acme", and
   a blank rating matches only a blank one.

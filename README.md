@@ -14,10 +14,10 @@ It prints:
     Collateral at the prices of 2027-01-07
 
     Issuer           Limit  Market value      Excess    Haircut      Eligible
-    Treasury  5,000,000.00  1,990,300.00        0.00  39,806.00  1,950,494.00
+    Treasury  5,000,000.00  1,990,312.50        0.00  39,806.25  1,950,506.25
     Acme      1,000,000.00  1,500,000.00  500,000.00  50,000.00    950,000.00
     Bolt        250,000.00      4,119.21        0.00     720.87      3,398.34
-    Total                   3,494,419.21  500,000.00  90,526.87  2,903,892.34
+    Total                   3,494,431.71  500,000.00  90,527.12  2,903,904.59
 
     Rejected: 3 of 7 positions
     Security   Issuer  Quantity  Reason
@@ -44,8 +44,8 @@ A day's price files are all those in the folder that are named `YYYY-MM-DD*.csv`
 ## What's proved
 
 - Every position in the pledge is either counted or rejected, once.
-- A counted position's market value is its quantity times the price that came back from Python, and
-  its haircut is the one that came with that price.
+- A counted position's market value is its quantity times the price that came back from Python,
+  rounded down to a cent. That price is at least a cent, and the haircut is the one that came with it.
 - Each issuer is valued on all of its counted positions and no others, against its own limit.
 - Its excess, haircut and eligible value add up to its market value, so no cent comes off twice.
 - Its eligible value is exactly what remains after the excess is taken from the highest haircuts, with
@@ -67,7 +67,7 @@ A day's price files are all those in the folder that are named `YYYY-MM-DD*.csv`
 
 ## What's only tested
 
-Reading the files, the Python code and its rounding of prices, the reason given for each rejection,
-the layout of the report, and that a sound pledge isn't refused. test/model.py compares the built
-program with a plain model on random pledges, of up to 100,000 positions.
+Reading the files, the Python code and its cutting of prices to eight places, the reason given for
+each rejection, the layout of the report, and that a sound pledge isn't refused. test/model.py
+compares the built program with a plain model on random pledges, of up to 100,000 positions.
 test/compare_pledges.py checks that it never values a pledge above a larger or an unrounded one.

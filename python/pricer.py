@@ -5,7 +5,6 @@ Each has the columns security, price and haircut_bp. This module knows nothing o
 returns whatever numbers the files hold.
 """
 import csv
-import math
 import os
 import re
 from fractions import Fraction
@@ -13,6 +12,9 @@ from fractions import Fraction
 COLUMNS = ("security", "price", "haircut_bp")
 DECIMAL = re.compile(r"-?[0-9]+(\.[0-9]+)?")
 WHOLE = re.compile(r"-?[0-9]+")
+
+# A price counts to eight decimal places, so it's returned in millionths of a cent.
+CENT = 10**6
 
 
 class PriceFileError(Exception):
@@ -39,7 +41,7 @@ class PriceBook:
                 raise PriceFileError("%r: %s" % (name, error)) from error
 
     def quote(self, security):
-        """Returns (the price of one share or bond in cents, the haircut in basis points)."""
+        """Returns (the price of one share or bond in millionths of a cent, the haircut in basis points)."""
         if security not in self.rows:
             raise NoQuote("it isn't in the price files for %s" % self.day)
         quotes = set(parse_quote(cells) for cells in self.rows[security])
@@ -83,13 +85,13 @@ def read_rows(path):
 
 def parse_quote(cells):
     price, haircut = cells
-    cents = math.floor(parse_number(price, DECIMAL, "the price %r isn't a number") * 100)
+    millionths = int(parse_number(price, DECIMAL, "the price %r isn't a number") * (100 * CENT))
     basis_points = int(parse_number(haircut, WHOLE, "the haircut %r isn't a whole number"))
-    return cents, basis_points
+    return millionths, basis_points
 
 
 def parse_number(text, pattern, complaint):
-    """Reads a number exactly. As a float, 0.29 would be 28 cents once it was rounded down."""
+    """Reads a number exactly. As a float, 0.29 would be 0.28999999 once its later digits were dropped."""
     if not pattern.fullmatch(text):
         raise NoQuote(complaint % text)
     try:

@@ -44,10 +44,10 @@ test "the sample pledge is valued" with scenarios {
         Collateral at the prices of 2027-01-07
 
         Issuer           Limit  Market value      Excess    Haircut      Eligible
-        Treasury  5,000,000.00  1,990,300.00        0.00  39,806.00  1,950,494.00
+        Treasury  5,000,000.00  1,990,312.50        0.00  39,806.25  1,950,506.25
         Acme      1,000,000.00  1,500,000.00  500,000.00  50,000.00    950,000.00
         Bolt        250,000.00      4,119.21        0.00     720.87      3,398.34
-        Total                   3,494,419.21  500,000.00  90,526.87  2,903,892.34
+        Total                   3,494,431.71  500,000.00  90,527.12  2,903,904.59
 
         Rejected: 3 of 7 positions
         Security   Issuer  Quantity  Reason

@@ -2,6 +2,12 @@
 
 pub type Cents = Int where it >= 0
 
+// The price of one share or bond. It's a rate to eight decimal places, so it's in millionths of a
+// cent. An Int would hold only prices up to 92 billion.
+pub type Price = i128
+
+pub const one_cent: Price = 1_000_000
+
 // A haircut of this many basis points leaves nothing.
 pub const whole = 10_000
 

@@ -25,7 +25,7 @@ class PriceBook:
             return Quote.unpriced("the haircut has too many digits")
         if not band.low <= haircut <= band.high:
             return Quote.out_of_band(haircut)
-        if not fits_int(price):
+        if not fits_int(price // pricer.CENT):
             return Quote.unpriced("the price has too many digits")
         return Quote.in_band(price, haircut)
 

@@ -3,15 +3,16 @@
 import glue
 import grants
 import time
+import ./money { Price }
 import ./schedule { Band }
 
 // One day's prices and haircuts.
 pub foreign type PriceBook
 
-// A price is in cents, for one share or bond, and a haircut is in basis points. A haircut outside
-// its band comes back with no price, so there's nothing that could be counted.
+// A haircut is in basis points. One that's outside its band comes back with no price, so there's
+// nothing that could be counted.
 pub type Quote =
-  | in_band(price: Int, haircut: Int)
+  | in_band(price: Price, haircut: Int)
   | out_of_band(haircut: Int)
   | unpriced(reason: Text)
 

@@ -10,8 +10,8 @@ fn quote(security: Str, low: Int, high: Int) -> Quote {
 }
 
 test "both ends of a band are inside it" {
-  expect quote("PLAIN", 500, 600) == :in_band(9951, 500)
-  expect quote("PLAIN", 400, 500) == :in_band(9951, 500)
+  expect quote("PLAIN", 500, 600) == :in_band(9_951_900_000, 500)
+  expect quote("PLAIN", 400, 500) == :in_band(9_951_900_000, 500)
   expect quote("PLAIN", 501, 600) == :out_of_band(500)
   expect quote("PLAIN", 400, 499) == :out_of_band(500)
 }
@@ -28,6 +28,11 @@ test "a security that can't be priced comes back with the reason" {
   expect quote("UNKNOWN", 0, 500) == :unpriced("it isn't in the price files for 2027-01-07")
   expect quote("HUGE-PRICE", 0, 500) == :unpriced("the price has too many digits")
   expect quote("HUGE-HAIRCUT", 0, 500) == :unpriced("the haircut has too many digits")
+}
+
+test "the largest price comes back whole" {
+  expect quote("LARGEST-PRICE", 0, 500)
+    == :in_band(i128(Int.max_value()) * 1_000_000 + 999_999, 500)
 }
 
 test "a day with no files fails" {

@@ -62,7 +62,7 @@ fn explain(reason: Reason, position: Position) -> Text {
     :out_of_band(haircut, band) =>
       "its haircut of {haircut} bp is outside the band of {band.low} to {band.high} bp"
     :no_limit => "its issuer has no concentration limit"
-    :price_not_positive => "its price is less than a cent"
+    :price_under_a_cent => "its price is less than a cent"
     :too_large => "its market value is too large to count"
   }
 }

@@ -58,6 +58,6 @@ test explain {
   :unpriced("no file has it"), bond => "not priced: no file has it"
   :out_of_band(-5, schedule.Band { low: 1, high: 2 }), bond => "its haircut of -5 bp is outside the band of 1 to 2 bp"
   :no_limit, bond                   => "its issuer has no concentration limit"
-  :price_not_positive, bond         => "its price is less than a cent"
+  :price_under_a_cent, bond         => "its price is less than a cent"
   :too_large, bond                  => "its market value is too large to count"
 }

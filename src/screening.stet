@@ -2,6 +2,7 @@
 must only panic explicitly
 
 import ./limits { Limits }
+import ./money { Cents, one_cent }
 import ./pledge { Position }
 import ./pricing { PriceBook, Pricing, Quote }
 import ./schedule { Band, Schedule }
@@ -12,7 +13,7 @@ pub type Reason =
   | unpriced(Text)
   | out_of_band(haircut: Int, band: Band)
   | no_limit
-  | price_not_positive
+  | price_under_a_cent
   | too_large
 
 pub type Verdict = counted(Holding) | rejected(Reason)
@@ -48,13 +49,14 @@ pub fn screen_all(
 }
 
 fn screen(position: Position, bands: Schedule, issuer_limits: Limits, book: PriceBook) -> Verdict {
-  // What's counted is what the module answered for this security.
+  // What's counted is what the module answered for this security. Only the line's value is rounded.
   claim if result is :counted(holding) {
     any Pricing.quote(_, security, _) returned quote {
       security == position.security
         and quote is :in_band(price, haircut)
         and holding.haircut == haircut
-        and holding.market_value == price * position.quantity
+        and price >= 1_000_000
+        and holding.market_value == price * position.quantity / 1_000_000
     }
   }
 
@@ -62,7 +64,8 @@ fn screen(position: Position, bands: Schedule, issuer_limits: Limits, book: Pric
   claim if bands.has(position.category()) { Pricing.quote called }
   claim every Pricing.quote(_, _, _) returned quote {
     if quote is :in_band(price, _)
-        and 0 < price * position.quantity <= Int.max_value()
+        and price >= 1_000_000
+        and price * position.quantity / 1_000_000 <= Int.max_value()
         and issuer_limits.has(position.issuer) {
       result is :counted(_)
     }
@@ -74,8 +77,9 @@ fn screen(position: Position, bands: Schedule, issuer_limits: Limits, book: Pric
     :out_of_band(haircut) => :rejected(:out_of_band(haircut, band))
     :in_band(price, haircut) => {
       if not issuer_limits.has(position.issuer) { return :rejected(:no_limit) }
-      if price <= 0 { return :rejected(:price_not_positive) }
-      market_value = price.checked_mul(position.quantity) else return :rejected(:too_large)
+      if price < one_cent { return :rejected(:price_under_a_cent) }
+      exact = price.checked_mul(position.quantity) else return :rejected(:too_large)
+      market_value = Cents.of(exact / one_cent) else return :rejected(:too_large)
       :counted(Holding { market_value, haircut })
     }
   }

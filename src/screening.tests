@@ -23,8 +23,10 @@ fn verdict(position: Position) -> Verdict {
   screen(position, bands, limits.parse("issuer,limit\nAcme,1\n"), book)
 }
 
-test "a position counts at its quantity times its price" {
-  expect verdict(bond) == :counted(Holding { market_value: 99_510, haircut: 500 })
+test "a position counts at its quantity times its price, rounded down to a cent" {
+  expect verdict(bond) == :counted(Holding { market_value: 99_519, haircut: 500 })
+  expect verdict(Position { ..bond, quantity: 1 })
+    == :counted(Holding { market_value: 9951, haircut: 500 })
 }
 
 test "the band is the one for the position's own class and rating" {
@@ -38,14 +40,21 @@ test "an issuer that isn't in the limits is rejected, however it's spelled" {
   expect verdict(Position { ..bond, issuer: each("Bolt", "ACME") }) == :rejected(:no_limit)
 }
 
-test "a position needs a price above zero" {
-  expect verdict(Position { ..bond, security: each("FREE", "NEGATIVE-PRICE") })
-    == :rejected(:price_not_positive)
+test "a position needs a price of at least a cent" {
+  expect verdict(Position { ..bond, security: "ONE-CENT" })
+    == :counted(Holding { market_value: 10, haircut: 500 })
+  expect verdict(Position { ..bond, security: each("ALMOST-A-CENT", "FREE", "NEGATIVE-PRICE") })
+    == :rejected(:price_under_a_cent)
   expect verdict(Position { ..bond, security: "UNKNOWN" }) is :rejected(:unpriced(_))
 }
 
 test "a market value that can't be held is rejected" {
   expect verdict(Position { ..bond, quantity: Int.max_value() }) == :rejected(:too_large)
+
+  largest = Position { ..bond, security: "LARGEST-PRICE", quantity: 1 }
+  expect verdict(largest) == :counted(Holding { market_value: Int.max_value(), haircut: 500 })
+  expect verdict(Position { ..largest, quantity: each(2, Int.max_value()) })
+    == :rejected(:too_large)
 }
 
 test "a haircut outside its band is the reason, whatever else is wrong" {

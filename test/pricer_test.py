@@ -27,9 +27,16 @@ def quote(rows):
 
 
 class PricerTest(unittest.TestCase):
-    def test_prices_are_exact_and_rounded_down(self):
-        for price, cents in [(b"12", 1200), (b"0.29", 29), (b"995.15999", 99515), (b"0.009", 0), (b"-1", -100)]:
-            self.assertEqual(quote(b"A,%s,250\n" % price), (cents, 250))
+    def test_prices_are_exact_to_eight_places(self):
+        for price, millionths in [
+            (b"12", 12_0000_0000),
+            (b"0.29", 2900_0000),
+            (b"995.15999", 995_1599_9000),
+            (b"0.009", 90_0000),
+            (b"0.019999999", 199_9999),
+            (b"-1", -1_0000_0000),
+        ]:
+            self.assertEqual(quote(b"A,%s,250\n" % price), (millionths, 250))
 
     def test_every_file_of_the_day_is_read_and_no_other(self):
         book = book_of({
@@ -38,15 +45,15 @@ class PricerTest(unittest.TestCase):
             "2027-01-07-shares.csv.bak": HEADER + b"B,3,30\n",
             "2027-01-06-bonds.csv": HEADER + b"A,4,40\nC,5,50\n",
         })
-        self.assertEqual([book.quote("A"), book.quote("B")], [(100, 10), (200, 20)])
+        self.assertEqual([book.quote("A"), book.quote("B")], [(1_0000_0000, 10), (2_0000_0000, 20)])
         self.assertRaisesRegex(NoQuote, "isn't in the price files for 2027-01-07", book.quote, "C")
 
     def test_a_spreadsheet_export_is_read(self):
         export = b"\xef\xbb\xbfhaircut_bp,name, price ,security\r\n\r\n10,\"Acme, Inc.\", 1.50 ,A\r\n"
-        self.assertEqual(book_of({"2027-01-07.csv": export}).quote("A"), (150, 10))
+        self.assertEqual(book_of({"2027-01-07.csv": export}).quote("A"), (1_5000_0000, 10))
 
     def test_a_repeated_security_has_to_agree(self):
-        self.assertEqual(quote(b"A,1.5,10\nA,1.50,10\n"), (150, 10))
+        self.assertEqual(quote(b"A,1.5,10\nA,1.50,10\n"), (1_5000_0000, 10))
         self.assertRaisesRegex(NoQuote, "disagree", quote, b"A,1,10\nA,2,10\n")
         self.assertRaisesRegex(NoQuote, "disagree", quote, b"A,1,10\nA,1,11\n")
 
@@ -67,7 +74,7 @@ class PricerTest(unittest.TestCase):
             self.assertRaisesRegex(NoQuote, "the price .* isn't a number", quote, b"A,%s,10\n" % price)
         self.assertRaisesRegex(NoQuote, "the haircut '2.5' isn't a whole number", quote, b"A,1,2.5\n")
         self.assertRaisesRegex(NoQuote, "too many digits", quote, b"A,%s,10\n" % (b"9" * 5000))
-        self.assertEqual(quote(b"B,n/a,10\nA,1,10\n"), (100, 10))
+        self.assertEqual(quote(b"B,n/a,10\nA,1,10\n"), (1_0000_0000, 10))
 
     def test_a_damaged_file_is_refused(self):
         for contents, message in [

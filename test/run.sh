@@ -18,7 +18,7 @@ expect_text() {
 }
 
 expect_exit 0 "$sample/prices" out
-expect_text out '3,494,419.21  500,000.00  90,526.87  2,903,892.34'
+expect_text out '3,494,431.71  500,000.00  90,527.12  2,903,904.59'
 
 expect_exit 2 missing out
 expect_text err 'No such file or directory'
