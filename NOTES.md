@@ -28,7 +28,7 @@ None.
 - The module isn't asked about a position that has no band.
 - The module can't price a security that's missing from the day's files, has two different quotes
   there, or has a price that isn't a plain decimal or a haircut that isn't a whole number. Another
-  day's prices never stand in. Two prices differ only if they do within those eight places.
+  day's prices never stand in. Prices are compared to eight decimal places.
 - Rejected positions use up none of their issuer's limit.
 - Names match exactly, apart from spaces around them. So "ACME" doesn't get the limit of "Acme", and
   a blank rating matches only a blank one.
