@@ -1,10 +1,12 @@
 // Values the counted positions, issuer by issuer.
 must only panic explicitly
 
+part proofs/assessment
+
 import ./limits { Limits }
 import ./money { Cents }
 import ./screening { Screened }
-import ./valuation { Holding, TooLarge, Valuation, is_valuation_of }
+import ./valuation { Holding, TooLarge, Valuation, is_valuation_of, market_value_of }
 
 pub data Exposure { limit: Cents, valuation: Valuation }
 
@@ -21,6 +23,21 @@ spec fn counted_for(issuer: Text, positions: [Screened]) -> [Holding] {
     :counted(holding) => some(holding)
     :rejected(_) => none
   })
+}
+
+spec fn value_counted(screened: Screened) -> Int {
+  if screened.verdict is :counted(holding) { holding.market_value } else { 0 }
+}
+
+spec fn is_total_of(total: Valuation, exposures: [Exposure]) -> Bool {
+  total.market_value == exposures.sum(exposure => exposure.valuation.market_value)
+    and total.excess == exposures.sum(exposure => exposure.valuation.excess)
+    and total.haircut == exposures.sum(exposure => exposure.valuation.haircut)
+    and total.eligible == exposures.sum(exposure => exposure.valuation.eligible)
+}
+
+spec fn adds_up(amounts: Valuation) -> Bool {
+  amounts.excess + amounts.haircut + amounts.eligible == amounts.market_value
 }
 
 pub fn assess(positions: [Screened], issuer_limits: Limits) -> Assessment {
@@ -43,19 +60,61 @@ pub fn assess(positions: [Screened], issuer_limits: Limits) -> Assessment {
     }
   }
 
+  claim if succeeds { is_total_of(result.total, result.issuers.values()) }
+
+  // No counted cent is missing from the total or is in it twice, and none comes off it twice.
   claim if succeeds {
-    result.total.eligible == result.issuers.values().sum(exposure => exposure.valuation.eligible)
-      and result.total.excess == result.issuers.values().sum(exposure => exposure.valuation.excess)
+    result.total.market_value == positions.sum(value_counted) and adds_up(result.total)
   }
 
+  // Only a total that can't be held is refused.
+  claim fails == (positions.sum(value_counted) > Int.max_value())
+
+  issuers = value_issuers(positions, issuer_limits)
+  proof sums_add_up(issuers.values())
+  total = valuation.total(issuers.values().map(exposure => exposure.valuation))
+  Assessment { issuers, total }
+}
+
+fn value_issuers(positions: [Screened], issuer_limits: Limits) -> Map<Text, Exposure> {
+  claim if succeeds {
+    every issuer, exposure in result {
+      issuer_limits.get(issuer) == exposure.limit
+        and is_valuation_of(exposure.valuation, counted_for(issuer, positions), exposure.limit)
+    }
+  }
+
+  claim if succeeds {
+    every issuer: Text {
+      result.has(issuer) == (counted_for(issuer, positions).size > 0)
+    }
+  }
+
+  claim if succeeds {
+    result.values().sum(exposure => exposure.valuation.market_value) == positions.sum(value_counted)
+  }
+
+  claim if fails { positions.sum(value_counted) > Int.max_value() }
+
   var issuers = Map<Text, Exposure>()
-  for issuer, own in positions.group_by(each => each.position.issuer) {
+  groups = positions.group_by(each => each.position.issuer)
+  proof sum_by_groups(positions, each => each.position.issuer, groups, value_counted)
+  for issuer, own in groups {
+    invariant issuers.values().sum(exposure => exposure.valuation.market_value)
+        + _rest.entry_list().sum(entry => entry.value.sum(value_counted))
+      == positions.sum(value_counted)
+    invariant every name: Text {
+      issuers.has(name) == (not _rest.has(name) and counted_for(name, positions).size > 0)
+    }
+
     holdings = own.filter_map(holding_of)
+    prove holdings == counted_for(issuer, positions)
+    proof holdings_keep_their_value(own)
+    proof part_is_at_most_whole(issuer, positions)
     if holdings.is_empty() { continue }
     limit = issuer_limits.get(issuer) else panic("a counted position's issuer has a limit")
     issuers[issuer] = Exposure { limit, valuation: valuation.value(holdings, limit) }
   }
 
-  total = valuation.total(issuers.values().map(exposure => exposure.valuation))
-  Assessment { issuers, total }
+  issuers
 }

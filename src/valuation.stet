@@ -153,6 +153,12 @@ pub fn total(valuations: [Valuation]) -> Valuation {
       and result.eligible == valuations.sum(each => each.eligible)
   }
 
+  claim fails
+    == (valuations.sum(each => each.market_value) > Int.max_value()
+      or valuations.sum(each => each.excess) > Int.max_value()
+      or valuations.sum(each => each.haircut) > Int.max_value()
+      or valuations.sum(each => each.eligible) > Int.max_value())
+
   var sum = Valuation { market_value: 0, excess: 0, haircut: 0, eligible: 0 }
   for each in valuations {
     sum = Valuation {
