@@ -5,7 +5,7 @@ import ./limits { Limits }
 import ./money { Cents, one_cent }
 import ./pledge { Position }
 import ./pricing { PriceBook, Pricing, Quote }
-import ./schedule { Band, Schedule }
+import ./schedule { Band, Category, Schedule }
 import ./valuation { Holding }
 
 pub type Reason =
@@ -29,6 +29,63 @@ spec fn is_allowed(haircut: Int, position: Position, bands: Schedule) -> Bool {
   }
 }
 
+// Whether this is the one right verdict on a position, given the module's answer about it. Only the
+// line's value is rounded, and not the price, which is in millionths of a cent.
+spec fn follows_from(
+  verdict: Verdict,
+  quote: Quote,
+  band: Band,
+  quantity: Int,
+  has_limit: Bool,
+) -> Bool {
+  match quote {
+    :unpriced(why) => verdict is :rejected(:unpriced(given)) and given == why
+    :out_of_band(haircut) => verdict == :rejected(:out_of_band(haircut, band))
+    :in_band(price, haircut) => {
+      market_value = price * quantity / 1_000_000
+      if not has_limit {
+        verdict is :rejected(:no_limit)
+      } else if price < 1_000_000 {
+        verdict is :rejected(:price_under_a_cent)
+      } else if market_value > Int.max_value() {
+        verdict is :rejected(:too_large)
+      } else {
+        verdict is :counted(holding)
+          and holding.market_value == market_value
+          and holding.haircut == haircut
+      }
+    }
+  }
+}
+
+spec fn band_for(position: Position, bands: Schedule) -> Band? {
+  bands.get(Category { asset_class: position.asset_class, rating: position.rating })
+}
+
+// Whether the verdict follows from what the module answered about this security and its own band.
+pub spec fn is_verdict_on(
+  position: Position,
+  verdict: Verdict,
+  bands: Schedule,
+  issuer_limits: Limits,
+) -> Bool {
+  if band_for(position, bands) is some(band) {
+    any Pricing.quote(_, security, asked_band) returned quote {
+      security == position.security
+        and asked_band == band
+        and follows_from(
+          verdict,
+          quote,
+          band,
+          position.quantity,
+          issuer_limits.has(position.issuer),
+        )
+    }
+  } else {
+    verdict is :rejected(:no_band)
+  }
+}
+
 pub fn screen_all(
   positions: [Position],
   bands: Schedule,
@@ -37,10 +94,19 @@ pub fn screen_all(
 ) -> List<Screened> {
   claim result.map(each => each.position) == positions
   claim every each in result {
+    is_verdict_on(each.position, each.verdict, bands, issuer_limits)
+  }
+
+  // Nothing counts with a haircut that the schedule doesn't allow, or with no limit to hold it to.
+  claim every each in result {
     if each.verdict is :counted(holding) {
       is_allowed(holding.haircut, each.position, bands) and issuer_limits.has(each.position.issuer)
     }
   }
+
+  // The module is asked once about each position that has a band, and about no other.
+  claim Pricing.quote.calls.size
+    == positions.count(position => band_for(position, bands) is not none)
 
   positions.map(position => Screened {
     position,
