@@ -20,7 +20,30 @@ data Row { asset_class: Name, rating: Text, min_bp: BasisPoints, max_bp: BasisPo
 
 Row is csv.Csv
 
+spec fn category_of(row: Row) -> Category {
+  Category { asset_class: row.asset_class, rating: row.rating }
+}
+
+spec fn names_a_category_twice(rows: [Row]) -> Bool {
+  any j in 0..rows.size {
+    any i in 0..j { category_of(rows[i]) == category_of(rows[j]) }
+  }
+}
+
+// Whether each row's asset class and rating have that row's band, and nothing else has one.
+spec fn are_bands_in(rows: [Row], bands: Schedule) -> Bool {
+  (every row in rows {
+    bands.get(category_of(row)) == Band { low: row.min_bp, high: row.max_bp }
+  }) and every category, _ in bands { rows.any(row => category_of(row) == category) }
+}
+
 pub fn parse(text: Str) -> Schedule {
+  claim if succeeds {
+    records.read<Row>(text) returns rows and are_bands_in(rows, result)
+  }
+
+  claim if records.read<Row>(text) returns rows { fails == names_a_category_twice(rows) }
+
   var bands = Schedule()
   for row in records.read<Row>(text) {
     category = Category { asset_class: row.asset_class, rating: row.rating }
