@@ -16,7 +16,15 @@ pub type BasisPoints = Int where 0 <= it <= whole
 // An amount as people write it, such as 1250.00.
 pub type Amount = Decimal(2)
 
-pub fn format(cents: Cents) -> Text { Amount.units(cents).text().with_commas() }
+pub spec fn written(cents: Int) -> [u8] {
+  decimal_with_commas(cents / 100) + ['.'] + zero_padded(cents % 100, 2)
+}
+
+pub fn format(cents: Cents) -> Text {
+  claim result == written(cents)
+
+  "{(cents / 100).with_commas()}.{(cents % 100).zero_pad(2)}"
+}
 
 test format {
   0               => "0.00"
