@@ -8,6 +8,12 @@ import ./pledge { Position }
 import ./screening { Reason, Screened }
 import ./valuation { Valuation }
 
+const issuer_headings: List<Text> = [
+  "Issuer", "Limit", "Market value", "Excess", "Haircut", "Eligible",
+]
+
+const rejection_headings: List<Text> = ["Security", "Issuer", "Quantity", "Reason"]
+
 // Whether the row has this text below this heading.
 spec fn has_cell(row: [Text], headings: [Text], heading: Str, text: [u8]) -> Bool {
   row.size == headings.size
@@ -46,11 +52,55 @@ spec fn are_issuer_rows(rows: [List<Text>], assessed: Assessment) -> Bool {
     }
 }
 
-const issuer_headings: List<Text> = [
-  "Issuer", "Limit", "Market value", "Excess", "Haircut", "Eligible",
-]
+spec fn rejected_among(positions: [Screened]) -> [Screened] {
+  positions.filter(each => each.verdict is :rejected(_))
+}
+
+spec fn is_rejection_row(row: [Text], headings: [Text], rejected: Screened) -> Bool {
+  position = rejected.position
+  has_cell(row, headings, "Security", position.security)
+    and has_cell(row, headings, "Issuer", position.issuer)
+    and has_cell(row, headings, "Quantity", decimal_with_commas(position.quantity))
+    and rejected.verdict is :rejected(reason)
+    and has_cell(row, headings, "Reason", explain(reason, position))
+}
+
+// Whether these are the headings, and then a row for each rejected position, in the pledge's order.
+spec fn are_rejection_rows(rows: [List<Text>], positions: [Screened]) -> Bool {
+  rejected = rejected_among(positions)
+  rows.size == rejected.size + 1
+    and every at, each in rejected { is_rejection_row(rows[at + 1], rows[0], each) }
+}
+
+// Whether this counts the rejected positions, and then lists any that there are.
+spec fn lists_rejections(text: [u8], positions: [Screened]) -> Bool {
+  count = rejected_among(positions).size
+  noun = if positions.size == 1 { "position" } else { "positions" }
+  summary = "Rejected: "
+    + decimal_with_commas(count)
+    + " of "
+    + decimal_with_commas(positions.size)
+    + " "
+    + noun
+    + "\n"
+  if count == 0 {
+    text == summary
+  } else {
+    any unicode.format_table(rows, _) returned table {
+      are_rejection_rows(rows, positions) and text == summary + table
+    }
+  }
+}
 
 pub fn render(day: time.Date, assessed: Assessment, positions: [Screened]) -> Text {
+  // The report is its title, the issuers and the rejections, with nothing else.
+  claim any unicode.format_table(rows, _) returned table {
+    top = "Collateral at the prices of {day}\n\n{table}\n"
+    are_issuer_rows(rows, assessed)
+      and top.bytes.is_prefix_of(result)
+      and lists_rejections(result.bytes[top.size..], positions)
+  }
+
   "Collateral at the prices of {day}\n\n{issuer_table(assessed)}\n{rejection_table(positions)}"
 }
 
@@ -94,8 +144,16 @@ fn valuation_row(name: Str, limit: Str, amounts: Valuation) -> List<Text> {
 }
 
 fn rejection_table(positions: [Screened]) -> Text {
-  var rows = List<List<Text>>()
-  for each in positions {
+  claim lists_rejections(result, positions)
+
+  var rows: List<List<Text>> = [rejection_headings]
+  for at, each in positions {
+    invariant rows.size == rejected_among(positions[..at]).size + 1
+      and rows[0] == rejection_headings
+    invariant every i, earlier in rejected_among(positions[..at]) {
+      is_rejection_row(rows[i + 1], rejection_headings, earlier)
+    }
+
     :rejected(reason) = each.verdict else continue
     position = each.position
     rows.push([
@@ -106,10 +164,10 @@ fn rejection_table(positions: [Screened]) -> Text {
     ])
   }
 
+  count = rows.size - 1
   summary =
-    "Rejected: {rows.size.with_commas()} of {positions.size.with_noun("position", "positions")}\n"
-  if rows.is_empty() { return summary }
-  rows.insert(0, ["Security", "Issuer", "Quantity", "Reason"])
+    "Rejected: {count.with_commas()} of {positions.size.with_noun("position", "positions")}\n"
+  if count == 0 { return summary }
   summary + unicode.format_table(rows, [:left, :left, :right, :left])
 }
 
