@@ -42,7 +42,43 @@ fn load<T: Owned>(file: cli.File, parse: fn(Str) -> T fails InvalidFile) -> T {
   parse(text) catch e { fail Failure { message: "{file}: {e.message}" } }
 }
 
+spec fn was_read(file: cli.File, text: Str) -> Bool {
+  any io.read_text(path, _) returned contents { path == file.path() and contents == text }
+}
+
 fn run(options: Options) -> Text {
+  // Each step gets what the earlier ones made from the files that were named, with nothing changed.
+  claim before screening.screen_all(positions, bands, issuer_limits, _) {
+    (any pledge.parse(text) returned parsed {
+      was_read(options.pledge, text) and parsed == positions
+    })
+      and (any schedule.parse(text) returned parsed {
+        was_read(options.schedule, text) and identical(parsed, bands)
+      })
+      and (any limits.parse(text) returned parsed {
+        was_read(options.limits, text) and identical(parsed, issuer_limits)
+      })
+  }
+
+  claim before assessment.assess(positions, issuer_limits) {
+    any screening.screen_all(_, _, same_limits, _) returned screened {
+      screened == positions and identical(same_limits, issuer_limits)
+    }
+  }
+
+  claim before report.render(day, assessed, positions) {
+    day == options.date and any assessment.assess(same_positions, _) returned answer {
+      same_positions == positions and identical(answer, assessed)
+    }
+  }
+
+  claim if succeeds {
+    any report.render returned text { text == result }
+  }
+
+  // Every price comes from one book, for the day that was named.
+  claim before Pricing.open_book(_, day) { day == options.date and Pricing.open_book never called }
+
   bands = load(options.schedule, schedule.parse)
   issuer_limits = load(options.limits, limits.parse)
   positions = load(options.pledge, pledge.parse)
@@ -59,6 +95,19 @@ fn run(options: Options) -> Text {
 }
 
 fn main() -> u8 {
+  // It exits with 0 only once it has printed the report for these options, and prints no other.
+  claim if result == 0 {
+    any run returned text { io.printed() == text.bytes }
+  }
+
+  claim before run(options) {
+    any cli.read<Options>(_, _, _, _, _) returned given { given == options }
+  }
+
+  claim before io.write_stdout(output) {
+    any run returned text { output == text.bytes }
+  }
+
   options = cli.read<Options>(program) catch e { return cli.report(e) }
   text = run(options) catch e {
     return io.report(2, system.unquoted_line("{program}: {e.message}"))
