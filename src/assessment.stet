@@ -6,7 +6,9 @@ part proofs/assessment
 import ./limits { Limits }
 import ./money { Cents }
 import ./screening { Screened }
-import ./valuation { Holding, TooLarge, Valuation, is_valuation_of, market_value_of }
+import ./valuation {
+  Holding, TooLarge, Valuation, exact_haircut_value, is_valuation_of, market_value_of,
+}
 
 pub data Exposure { limit: Cents, valuation: Valuation }
 
@@ -53,6 +55,15 @@ pub fn assess(positions: [Screened], issuer_limits: Limits) -> Assessment {
     }
   }
 
+  // The desk never lends against more than an issuer's limit, or than is there after haircuts.
+  claim if succeeds {
+    every issuer, exposure in result.issuers {
+      exposure.valuation.eligible <= exposure.limit
+        and exposure.valuation.eligible * 10_000
+          <= exact_haircut_value(counted_for(issuer, positions))
+    }
+  }
+
   // No issuer that has a counted position is left out.
   claim if succeeds {
     every issuer: Text {
@@ -81,6 +92,12 @@ fn value_issuers(positions: [Screened], issuer_limits: Limits) -> Map<Text, Expo
     every issuer, exposure in result {
       issuer_limits.get(issuer) == exposure.limit
         and is_valuation_of(exposure.valuation, counted_for(issuer, positions), exposure.limit)
+    }
+  }
+
+  claim if succeeds {
+    every issuer, exposure in result {
+      exposure.valuation.eligible * 10_000 <= exact_haircut_value(counted_for(issuer, positions))
     }
   }
 

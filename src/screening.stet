@@ -63,7 +63,7 @@ spec fn band_for(position: Position, bands: Schedule) -> Band? {
 }
 
 // Whether the verdict follows from what the module answered about this security and its own band.
-pub spec fn is_verdict_on(
+spec fn is_verdict_on(
   position: Position,
   verdict: Verdict,
   bands: Schedule,
@@ -101,6 +101,13 @@ pub fn screen_all(
   claim every each in result {
     if each.verdict is :counted(holding) {
       is_allowed(holding.haircut, each.position, bands) and issuer_limits.has(each.position.issuer)
+    }
+  }
+
+  // Nor is a position turned away for a haircut that the schedule does allow.
+  claim every each in result {
+    if each.verdict is :rejected(:out_of_band(haircut, _)) {
+      not is_allowed(haircut, each.position, bands)
     }
   }
 
