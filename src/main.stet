@@ -48,16 +48,20 @@ spec fn was_read(file: cli.File, text: Str) -> Bool {
 
 fn run(options: Options) -> Text {
   // Each step gets what the earlier ones made from the files that were named, with nothing changed.
-  claim before screening.screen_all(positions, bands, issuer_limits, _) {
-    (any pledge.parse(text) returned parsed {
-      was_read(options.pledge, text) and parsed == positions
-    })
-      and (any schedule.parse(text) returned parsed {
-        was_read(options.schedule, text) and identical(parsed, bands)
-      })
-      and (any limits.parse(text) returned parsed {
-        was_read(options.limits, text) and identical(parsed, issuer_limits)
-      })
+  claim before screening.screen_all(positions: used) {
+    any pledge.parse(text) returned parsed { was_read(options.pledge, text) and parsed == used }
+  }
+
+  claim before screening.screen_all(bands: used) {
+    any schedule.parse(text) returned parsed {
+      was_read(options.schedule, text) and identical(parsed, used)
+    }
+  }
+
+  claim before screening.screen_all(issuer_limits: used) {
+    any limits.parse(text) returned parsed {
+      was_read(options.limits, text) and identical(parsed, used)
+    }
   }
 
   claim before assessment.assess(positions, issuer_limits) {
@@ -107,6 +111,8 @@ fn main() -> u8 {
   claim before io.write_stdout(output) {
     any run returned text { output == text.bytes }
   }
+
+  claim never uses Stdout except [io.write_stdout, cli.read, cli.report]
 
   options = cli.read<Options>(program) catch e { return cli.report(e) }
   text = run(options) catch e {
