@@ -38,11 +38,18 @@ class PricerTest(unittest.TestCase):
         ]:
             self.assertEqual(quote(b"A,%s,250\n" % price), (millionths, 250))
 
+    def test_a_long_price_loses_only_its_later_places(self):
+        rng = random.Random(0)
+        for size in range(1, 20):
+            units, places = rng.randrange(10**size), rng.randrange(10**8)
+            self.assertEqual(quote(b"A,%d.%08d%s,250\n" % (units, places, b"9" * 30)), (units * 10**8 + places, 250))
+
     def test_every_file_of_the_day_is_read_and_no_other(self):
         book = book_of({
             "2027-01-07-bonds.csv": HEADER + b"A,1,10\n",
             "2027-01-07-shares.CSV": HEADER + b"B,2,20\n",
             "2027-01-07-shares.csv.bak": HEADER + b"B,3,30\n",
+            "before-2027-01-07.csv": HEADER + b"A,6,60\nC,7,70\n",
             "2027-01-06-bonds.csv": HEADER + b"A,4,40\nC,5,50\n",
         })
         self.assertEqual([book.quote("A"), book.quote("B")], [(1_0000_0000, 10), (2_0000_0000, 20)])
@@ -51,6 +58,21 @@ class PricerTest(unittest.TestCase):
     def test_a_spreadsheet_export_is_read(self):
         export = b"\xef\xbb\xbfhaircut_bp,name, price ,security\r\n\r\n10,\"Acme, Inc.\", 1.50 ,A\r\n"
         self.assertEqual(book_of({"2027-01-07.csv": export}).quote("A"), (1_5000_0000, 10))
+
+    def test_a_blank_line_hides_nothing_after_it(self):
+        self.assertRaisesRegex(NoQuote, "disagree", quote, b"A,1,10\n\nA,2,10\n")
+
+    def test_a_name_matches_exactly_apart_from_spaces_around_it(self):
+        self.assertEqual(quote(b" A ,1,10\na,2,20\nAA,3,30\n"), (1_0000_0000, 10))
+        self.assertRaisesRegex(NoQuote, "isn't in the price files", quote, b"a,2,20\nAA,3,30\n")
+
+    def test_one_odd_quote_spoils_its_security_wherever_it_is(self):
+        names = ["2027-01-07-%d.csv" % n for n in range(3)]
+        for odd, reason in [(b"A,2,10\n", "disagree"), (b"A,1,11\n", "disagree"), (b"A,n/a,10\n", "isn't a number")]:
+            for rows in set(itertools.permutations([odd, b"A,1,10\n", b"A,1,10\n"])):
+                self.assertRaisesRegex(NoQuote, reason, quote, b"".join(rows))
+                book = book_of({name: HEADER + row for name, row in zip(names, rows)})
+                self.assertRaisesRegex(NoQuote, reason, book.quote, "A")
 
     def test_a_repeated_security_has_to_agree(self):
         self.assertEqual(quote(b"A,1.5,10\nA,1.50,10\n"), (1_5000_0000, 10))
@@ -70,9 +92,11 @@ class PricerTest(unittest.TestCase):
                 self.assertEqual(quote(rows), quote(b"A,%s1.%s,10\n" % (sign, digits[:8])))
 
     def test_a_bad_number_spoils_only_its_security(self):
-        for price in [b"", b"n/a", b"NaN", b"1e3", b"1_000", b"1/2"]:
+        for price in [b"", b"n/a", b"NaN", b"1e3", b"1_000", b"1/2", "\u0661".encode()]:
             self.assertRaisesRegex(NoQuote, "the price .* isn't a number", quote, b"A,%s,10\n" % price)
         self.assertRaisesRegex(NoQuote, "the haircut '2.5' isn't a whole number", quote, b"A,1,2.5\n")
+        for haircut in [b"", b"5%", b"1e3", b"1_000", b"5/2"]:
+            self.assertRaisesRegex(NoQuote, "the haircut .* isn't a whole number", quote, b"A,1,%s\n" % haircut)
         self.assertRaisesRegex(NoQuote, "too many digits", quote, b"A,%s,10\n" % (b"9" * 5000))
         self.assertEqual(quote(b"B,n/a,10\nA,1,10\n"), (1_0000_0000, 10))
 
@@ -86,6 +110,15 @@ class PricerTest(unittest.TestCase):
             (HEADER + b"\xff,1,10\n", "isn't UTF-8"),
         ]:
             self.assertRaisesRegex(PriceFileError, message, book_of, {"2027-01-07.csv": contents})
+            for sound in ["2027-01-07-a.csv", "2027-01-07-z.csv"]:
+                files = {"2027-01-07-m.csv": contents, sound: HEADER + b"A,1,10\n"}
+                self.assertRaisesRegex(PriceFileError, message, book_of, files)
+
+    def test_a_file_that_cannot_be_opened_is_not_passed_over(self):
+        with tempfile.TemporaryDirectory() as folder:
+            pathlib.Path(folder, "2027-01-07-bonds.csv").write_bytes(HEADER + b"A,1,10\n")
+            pathlib.Path(folder, "2027-01-07-shares.csv").symlink_to("missing")
+            self.assertRaisesRegex(PriceFileError, "2027-01-07-shares.csv", PriceBook, folder, DAY)
 
     def test_another_day_never_stands_in(self):
         self.assertRaisesRegex(PriceFileError, "no price files for 2027-01-07", book_of, {"2027-01-06.csv": HEADER})
