@@ -26,8 +26,10 @@ test "a negative haircut is outside the widest band" {
 
 test "a security that can't be priced comes back with the reason" {
   expect quote("UNKNOWN", 0, 500) == :unpriced("it isn't in the price files for 2027-01-07")
-  expect quote("HUGE-PRICE", 0, 500) == :unpriced("the price has too many digits")
-  expect quote("HUGE-HAIRCUT", 0, 500) == :unpriced("the haircut has too many digits")
+  expect quote(each("HUGE-PRICE", "HUGE-NEGATIVE-PRICE"), 0, 500)
+    == :unpriced("the price has too many digits")
+  expect quote(each("HUGE-HAIRCUT", "HUGE-NEGATIVE-HAIRCUT"), 0, 500)
+    == :unpriced("the haircut has too many digits")
 }
 
 test "the largest price comes back whole" {

@@ -9,7 +9,7 @@ import random
 import re
 import subprocess
 import sys
-from collections import defaultdict, namedtuple
+from collections import OrderedDict, namedtuple
 from decimal import ROUND_DOWN, Decimal
 from fractions import Fraction
 
@@ -27,28 +27,51 @@ def generate(rng, size):
 
     positions = []
     for n in range(size):
+        if positions and rng.random() < 0.1:  # Another lot of a security.
+            positions.append(rng.choice(positions)._replace(quantity=rng.randint(1, most)))
+            continue
+
         category = rng.choice(CATEGORIES)
         low, high = bands.get(category, (0, 0))
         haircut = rng.choice([low - 1, low, high, high + 1] + [rng.randint(low, high)] * 4)
         places = rng.randint(3, 12)
         price = Decimal(rng.randint(0, most * 10 ** (places - 3))).scaleb(-places)
+        if rng.random() < 0.05:
+            price = None
         positions.append(Position(f"S{n}", rng.choice(issuers), *category, rng.randint(1, most), price, haircut))
     return bands, limits, positions
 
 
-def model(bands, limits, positions):
-    """Returns each issuer's amounts in cents, and the rejected securities."""
-    counted, rejected = defaultdict(list), []
-    for position in positions:
-        band = bands.get((position.asset_class, position.rating))
-        price = Fraction(position.price.quantize(Decimal("0.00000001"), ROUND_DOWN))
-        if band and band[0] <= position.haircut <= band[1] and position.issuer in limits and price * 100 >= 1:
-            counted[position.issuer].append((math.floor(price * 100 * position.quantity), position.haircut))
-        else:
-            rejected.append(position.security)
+def reason_to_reject(position, band, limits):
+    if not band:
+        kind = f"{position.asset_class} rated {position.rating}" if position.rating else f"unrated {position.asset_class}"
+        return f"the schedule has no band for {kind}"
+    if position.price is None:
+        return "not priced: it isn't in the price files for 2027-01-07"
+    if not band[0] <= position.haircut <= band[1]:
+        return f"its haircut of {position.haircut} bp is outside the band of {band[0]} to {band[1]} bp"
+    if position.issuer not in limits:
+        return "its issuer has no concentration limit"
+    if position.price < Decimal("0.01"):
+        return "its price is less than a cent"
+    return None
 
-    amounts = {}
+
+def model(bands, limits, positions):
+    """Returns each issuer's amounts in cents, and the cells of each rejection, both in the report's order."""
+    counted, rejected = {position.issuer: [] for position in positions}, []
+    for position in positions:
+        reason = reason_to_reject(position, bands.get((position.asset_class, position.rating)), limits)
+        if reason:
+            rejected.append([position.security, position.issuer, f"{position.quantity:,}", reason])
+        else:
+            price = Fraction(position.price.quantize(Decimal("0.00000001"), ROUND_DOWN))
+            counted[position.issuer].append((math.floor(price * 100 * position.quantity), position.haircut))
+
+    amounts = OrderedDict()
     for issuer, holdings in counted.items():
+        if not holdings:
+            continue
         market_value = sum(value for value, _ in holdings)
         excess = max(market_value - limits[issuer], 0)
         remainders, unmet = [], excess
@@ -75,14 +98,14 @@ def run_program(bands, limits, positions):
     write_csv("limits.csv", "issuer,limit", ((key, "%d.%02d" % divmod(cents, 100)) for key, cents in limits.items()))
     write_csv("pledge.csv", "security,issuer,asset_class,rating,quantity", (position[:5] for position in positions))
     write_csv("prices/2027-01-07.csv", "security,price,haircut_bp",
-              ((each.security, f"{each.price:f}", each.haircut) for each in positions))
+              ((each.security, f"{each.price:f}", each.haircut) for each in positions if each.price is not None))
 
     arguments = "--date 2027-01-07 --prices prices --schedule schedule.csv --limits limits.csv pledge.csv"
     report = subprocess.check_output([os.environ["PROGRAM"], *arguments.split()], text=True)
     _, issuers, rejections = report.split("\n\n")
     rows = [line.split() for line in issuers.splitlines()[1:]]
-    amounts = {name: [int(re.sub("[,.]", "", cell)) for cell in cells] for name, *cells in rows}
-    return amounts, [line.split()[0] for line in rejections.splitlines()[2:]]
+    amounts = OrderedDict((name, [int(re.sub("[,.]", "", cell)) for cell in cells]) for name, *cells in rows)
+    return amounts, [line.split(maxsplit=3) for line in rejections.splitlines()[2:]]
 
 
 if __name__ == "__main__":
