@@ -112,7 +112,6 @@ fn issuer_table(assessed: Assessment) -> Text {
   var rows: List<List<Text>> = [issuer_headings]
   for issuer, exposure in assessed.issuers {
     invariant rows.size == 1 + assessed.issuers.size - _rest.size() and rows[0] == issuer_headings
-    invariant _rest.entry_list() == assessed.issuers.entry_list()[rows.size - 1..]
     invariant every at, each in assessed.issuers.entry_list()[..rows.size - 1] {
       is_valuation_row(
         rows[at + 1],
