@@ -80,6 +80,16 @@ fn run(options: Options) -> Text {
     any report.render returned text { text == result }
   }
 
+  // A pledge is refused only if one of the steps failed.
+  claim if fails {
+    io.read_text failed _
+      or schedule.parse failed _
+      or limits.parse failed _
+      or pledge.parse failed _
+      or Pricing.open_book failed _
+      or assessment.assess failed _
+  }
+
   // Every price comes from one book, for the day that was named.
   claim before Pricing.open_book(_, day) { day == options.date and Pricing.open_book never called }
 
@@ -113,6 +123,9 @@ fn main() -> u8 {
   }
 
   claim never uses Stdout except [io.write_stdout, cli.read, cli.report]
+
+  // It has no reason of its own to exit with anything else.
+  claim result == 0 or cli.read failed _ or run failed _ or io.write_stdout failed _
 
   options = cli.read<Options>(program) catch e { return cli.report(e) }
   text = run(options) catch e {
