@@ -37,6 +37,7 @@ None.
   in issuer, asset class or rating.
 - Nothing is valued if the schedule or the limits name something twice, a row in one of them or in
   the pledge is invalid, the day has no price files, or one of those is damaged, as by a short row.
+- Below a file's header, a blank line is skipped, and so is a row whose cells are all empty.
 - Nothing is valued if the total market value is over 92,233,720,368,547,758.07.
 - Issuers are listed in the order that the pledge first names them. One with no counted position
   appears only among the rejections.

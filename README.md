@@ -43,31 +43,60 @@ A day's price files are all those in the folder that are named `YYYY-MM-DD*.csv`
 
 ## What's proved
 
-- Every position in the pledge is either counted or rejected, once.
+The proofs run from the rows that are read from the schedule, the limits and the pledge, and from
+Python's answers, to the cells of the report that's printed. They assume the claims of Stet's own
+libraries. `stet prove --list-claims` lists them.
+
+**The files**
+- The bands, limits and positions that are used are just those in the rows of the files that were
+  named. Each row gives its own band or limit, and nothing else has one.
+- Once a file's rows are read, it's refused just if it gives two bands or two limits for one thing,
+  or if the lots of a security differ in issuer, asset class or rating.
+
+**Each position**
+- Every position in the pledge is either counted or rejected, once. It's rejected just if one of the
+  reasons in NOTES.md applies, and then for the first of them, going by Python's answer about that
+  security for the day that was named.
 - A counted position's market value is its quantity times the price that came back from Python,
   rounded down to a cent. That price is at least a cent, and the haircut is the one that came with it.
-- Each issuer is valued on all of its counted positions and no others, against its own limit.
+
+**Each issuer**
+- It's valued on all of its counted positions and no others, against its own limit.
 - Its excess, haircut and eligible value add up to its market value, so no cent comes off twice.
 - Its eligible value is exactly what remains after the excess is taken from the highest haircuts, with
   each part haircut at its own rate, and the sum rounded down to a cent. That's never more than its
   limit, or than its whole market value after haircuts.
-- Another counted position, or more market value in one, never lowers an issuer's eligible value, as
-  long as the amounts can be counted. The order of its positions changes no amount.
+- Another counted position, or more market value in one, never lowers its eligible value, as long as
+  the amounts can be counted. The order of its positions changes no amount.
 - Rounding market values down never makes more eligible than the exact ones would.
-- The total eligible value and the total excess are the sums of the issuers'.
+
+**The report**
+- Each of the total's four amounts is the sum of the issuers'. Its market value is that of all the
+  counted positions, and the valuation fails just if that's too large to count.
+- There's one row for each issuer that has a counted position, and then the total. Each limit and
+  amount is written to the cent, in the cell below its own heading.
+- Every rejected position has one row, in the pledge's order, and no other position has any. The
+  count above them is right.
+- A valuation exits with 0 only once that report has been printed. A pledge is refused only if a file
+  can't be read or is refused, Python can't load the day's prices, or the total is too large.
 
 ## What's checked as it runs
 
 - Every answer from Python is checked against the position's band. src/pricing.py marks a haircut as
   in or out of its band, and one that's out is rejected. If it ever marks one wrongly, the program
   stops with 101 and prints no report. Given that check, it's proved that every counted haircut is
-  inside the band for its asset class and rating.
+  inside the band for its asset class and rating, and that none inside it is rejected as outside.
 - Python runs in a sandbox with no network. Apart from the system's own programs and libraries, it
-  can read only the folder of prices, and it can write nothing.
+  can read only the folder that it's handed, and it can write nothing.
 
 ## What's only tested
 
-Reading the files, the Python code and its cutting of prices to eight places, the reason given for
-each rejection, the layout of the report, and that a sound pledge isn't refused. test/model.py
-compares the built program with a plain model on random pledges, of up to 100,000 positions.
-test/compare_pledges.py checks that it never values a pledge above a larger or an unrounded one.
+- Reading the command line, and turning a file's text into rows. That includes which rows are invalid.
+- All of the Python code: which files it reads, which securities it can't price, and its cutting of
+  prices to eight places. So is the fact that the folder it's handed is the folder of prices.
+- The wording of each reason, the order of the issuers, and how cells are lined up as a table.
+- Which exit code and message each failure gets.
+
+test/model.py compares the built program's amounts, reasons and order with a plain model's on random
+pledges, of up to 100,000 positions. test/compare_pledges.py checks that it never values a pledge
+above a larger or an unrounded one.
