@@ -6,6 +6,9 @@ import time
 import ./money { Price }
 import ./schedule { Band }
 
+// A date that Python can hold.
+pub type Day = time.Date where 1 <= it.year <= 9999, "must be in the years 1 to 9999"
+
 // One day's prices and haircuts.
 pub foreign type PriceBook
 
@@ -17,7 +20,7 @@ pub type Quote =
   | unpriced(reason: Text)
 
 pub port Pricing {
-  open_book(folder: grants.Readable, day: time.Date) -> PriceBook fails glue.LibraryError
+  open_book(folder: grants.Readable, day: Day) -> PriceBook fails glue.LibraryError
 
   // A broken claim stops the whole run, while a bad haircut should only reject its position. So
   // pricing.py sorts each answer by the band, and the claim checks that it was sorted rightly.
