@@ -5,7 +5,6 @@ import cli
 import grants
 import io
 import system
-import time
 import ./assessment
 import ./limits
 import ./pledge
@@ -20,7 +19,7 @@ const program = "haircut-check"
 // Values pledged collateral after concentration limits and haircuts.
 data Options {
   pledge: cli.File,
-  date: time.Date,     // the day whose prices to use, as YYYY-MM-DD
+  date: pricing.Day,   // the day whose prices to use, as YYYY-MM-DD
   prices: cli.File,    // the folder of daily price files
   schedule: cli.File,  // the haircut bands, by asset class and rating
   limits: cli.File,    // the concentration limits, by issuer

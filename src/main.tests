@@ -168,7 +168,8 @@ test "a day with no prices isn't valued" with scenarios {
 
 test "a date that Python can't hold is a bad option" with scenarios {
   with_sample(() => {
-    expect check(day: "0000-01-01") == refusal("--date must be in the years 1 to 9999 (see --help)")
+    expect check(day: "0000-01-01")
+      == refusal("--date: must be in the years 1 to 9999 (see --help)")
   })
 }
 
