@@ -149,6 +149,23 @@ test "quotes that differ by less than a cent disagree" with scenarios {
     """)
 }
 
+test "a name that ends in a no-break space in both files is priced" with scenarios {
+  expect_report("padded-name", ["ACME\u{a0},Acme,equity,,10"], """
+    Issuer         Limit  Market value  Excess  Haircut  Eligible
+    Acme    1,000,000.00        500.00    0.00   125.00    375.00
+    Total                       500.00    0.00   125.00    375.00
+
+    Rejected: 0 of 1 position
+    """)
+}
+
+test "a no-break space doesn't give an issuer a second limit" with scenarios {
+  with_sample(() => {
+    write_file("limits", "issuer,limit\nAcme,1\nAcme\u{a0},2\n")
+    expect check() == refusal("limits: Acme has two limits")
+  })
+}
+
 test "a file that can't be used is named, and nothing is valued" with scenarios {
   with_sample(() => {
     expect check("missing") == refusal("missing: no such file or folder")

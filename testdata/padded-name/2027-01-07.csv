@@ -1,0 +1,2 @@
+security,price,haircut_bp
+ACME ,50.00,2500
