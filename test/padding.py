@@ -1,0 +1,59 @@
+#!/usr/bin/env python3
+"""Checks that the built program, $PROGRAM, reads all four kinds of file alike.
+
+Stet reads three of them and Python the fourth, and a name has to mean the same to both.
+"""
+import os
+import random
+import subprocess
+import sys
+import unittest
+
+SPACES = [chr(code) for code in range(sys.maxunicode + 1) if chr(code).isspace()]
+
+# The spaces inside the securities' names are all that tells them apart.
+FILES = {
+    "schedule.csv": [
+        ["asset_class", "rating", "min_bp", "max_bp"], ["bond", "A", "400", "1000"], ["share", "", "1500", "3000"]],
+    "limits.csv": [["issuer", "limit"], ["Acme", "1000.00"], ["Bolt", "50.00"]],
+    "pledge.csv": [
+        ["security", "issuer", "asset_class", "rating", "quantity"],
+        ["A 1", "Acme", "bond", "A", "3"], ["A\xa01", "Bolt", "share", "", "7"], ["A  1", "Acme", "bond", "A", "5"]],
+    "prices/2027-01-07.csv": [
+        ["security", "price", "haircut_bp"],
+        ["A 1", "99.50", "500"], ["A\xa01", "12.25", "2000"], ["A  1", "10.00", "500"], ["A  1", "9.00", "500"]],
+}
+
+
+def run_program(spell):
+    """Returns the exit code and the report, with each cell written as spell(path, row, column, cell)."""
+    os.makedirs("prices", exist_ok=True)
+    for path, rows in FILES.items():
+        with open(path, "w", encoding="utf-8", newline="") as file:
+            for row, cells in enumerate(rows):
+                file.write(",".join(spell(path, row, column, cell) for column, cell in enumerate(cells)) + "\n")
+
+    arguments = "--date 2027-01-07 --prices prices --schedule schedule.csv --limits limits.csv pledge.csv"
+    done = subprocess.run([os.environ["PROGRAM"], *arguments.split()], capture_output=True, encoding="utf-8")
+    return done.returncode, done.stdout
+
+
+PLAIN = run_program(lambda path, row, column, cell: cell)
+
+
+class Padding(unittest.TestCase):
+    def test_two_positions_count_and_one_has_quotes_that_disagree(self):
+        self.assertRegex(PLAIN[1], r"Rejected: 1 of 3 positions\n.*\nA  1 .* disagree")
+
+    def test_spaces_around_cells_change_nothing(self):
+        rng = random.Random(0)
+
+        def pad(cell, space):
+            cell = space * rng.randint(0, 2) + cell + space * rng.randint(0, 2)
+            return f'"{cell}"' if space in "\r\n" or rng.random() < 0.3 else cell
+
+        changed = [space for space in SPACES if run_program(lambda path, row, column, cell: pad(cell, space)) != PLAIN]
+        self.assertEqual(changed, [], f"{len(changed)} of {len(SPACES)} kinds of space")
+
+
+unittest.main()
