@@ -114,6 +114,9 @@ class PricerTest(unittest.TestCase):
                 files = {"2027-01-07-m.csv": contents, sound: HEADER + b"A,1,10\n"}
                 self.assertRaisesRegex(PriceFileError, message, book_of, files)
 
+    def test_a_space_before_a_quoted_name_hides_no_disagreement(self):
+        self.assertRaisesRegex(PriceFileError, "line 3 has a space before a quote", quote, b'A,10,5\n "A",1,5\n')
+
     def test_a_file_that_cannot_be_opened_is_not_passed_over(self):
         with tempfile.TemporaryDirectory() as folder:
             pathlib.Path(folder, "2027-01-07-bonds.csv").write_bytes(HEADER + b"A,1,10\n")
