@@ -3,6 +3,7 @@
 
 Stet reads three of them and Python the fourth, and a name has to mean the same to both.
 """
+import itertools
 import os
 import random
 import subprocess
@@ -54,6 +55,21 @@ class Padding(unittest.TestCase):
 
         changed = [space for space in SPACES if run_program(lambda path, row, column, cell: pad(cell, space)) != PLAIN]
         self.assertEqual(changed, [], f"{len(changed)} of {len(SPACES)} kinds of space")
+
+    def test_a_space_outside_quotes_is_refused_in_any_cell(self):
+        rng = random.Random(0)
+        spaces = [space for space in SPACES if space not in "\r\n"]
+        places = [(path, row, column)
+                  for path, rows in FILES.items() for row, cells in enumerate(rows) for column in range(len(cells))]
+
+        accepted = []
+        for place, spelling in itertools.product(places, ['{0}"{1}"', '"{1}"{0}']):
+            def spell(path, row, column, cell):
+                return spelling.format(rng.choice(spaces), cell) if (path, row, column) == place else cell
+
+            if run_program(spell) != (2, ""):
+                accepted.append(place)
+        self.assertEqual(accepted, [], f"{len(accepted)} of {2 * len(places)} spellings")
 
 
 unittest.main()
