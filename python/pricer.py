@@ -12,6 +12,7 @@ from fractions import Fraction
 COLUMNS = ("security", "price", "haircut_bp")
 DECIMAL = re.compile(r"-?[0-9]+(\.[0-9]+)?")
 WHOLE = re.compile(r"-?[0-9]+")
+SPACE_THEN_QUOTE = re.compile(r'\s+"')
 
 # A price counts to eight decimal places, so it's returned in millionths of a cent.
 CENT = 10**6
@@ -79,6 +80,9 @@ def read_rows(path):
             # An unquoted 1,250.00 would otherwise be read as a price of 1.
             if len(row) != len(header):
                 raise csv.Error("line %d has a different number of cells than the header" % reader.line_num)
+            # csv leaves such a cell's quote marks in it, so the row would be about another security.
+            if any(SPACE_THEN_QUOTE.match(row[place]) for place in places):
+                raise csv.Error("line %d has a space before a quote" % reader.line_num)
             security, price, haircut = (row[place].strip() for place in places)
             yield security, (price, haircut)
 
