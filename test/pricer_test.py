@@ -1,5 +1,6 @@
 #!/usr/bin/env python3
 """Tests the pricing module by itself, on real files."""
+import contextlib
 import datetime
 import itertools
 import pathlib
@@ -24,6 +25,20 @@ def book_of(files):
 
 def quote(rows):
     return book_of({"2027-01-07.csv": HEADER + rows}).quote("A")
+
+
+def calls_to_price(rows, lots):
+    """Counts the calls that it takes to read these rows, and to ask about A for each lot."""
+    calls = itertools.count()
+    sys.setprofile(lambda *_: next(calls))
+    try:
+        book = book_of({"2027-01-07.csv": HEADER + b"".join(rows)})
+        for _ in range(lots):
+            with contextlib.suppress(NoQuote):
+                book.quote("A")
+    finally:
+        sys.setprofile(None)
+    return next(calls)
 
 
 class PricerTest(unittest.TestCase):
@@ -122,6 +137,17 @@ class PricerTest(unittest.TestCase):
             pathlib.Path(folder, "2027-01-07-bonds.csv").write_bytes(HEADER + b"A,1,10\n")
             pathlib.Path(folder, "2027-01-07-shares.csv").symlink_to("missing")
             self.assertRaisesRegex(PriceFileError, "2027-01-07-shares.csv", PriceBook, folder, DAY)
+
+    def test_the_work_grows_no_faster_than_the_rows_and_the_lots(self):
+        for shape, rows_of in {
+            "one quote, repeated": lambda size: [b"A,1,10\n"] * size,
+            "one quote, in many spellings": lambda size: [b"A,1.%s,10\n" % (b"0" * (n + 1)) for n in range(size)],
+            "quotes that disagree": lambda size: [b"A,%d,10\n" % n for n in range(size)],
+            "a bad quote at the end": lambda size: [b"A,1,10\n"] * size + [b"A,n/a,10\n"],
+            "other securities": lambda size: [b"B%d,1,10\n" % n for n in range(size)],
+        }.items():
+            with self.subTest(shape):
+                self.assertLess(calls_to_price(rows_of(200), 200), 2.2 * calls_to_price(rows_of(100), 100))
 
     def test_another_day_never_stands_in(self):
         self.assertRaisesRegex(PriceFileError, "no price files for 2027-01-07", book_of, {"2027-01-06.csv": HEADER})
