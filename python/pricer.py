@@ -30,6 +30,7 @@ class PriceBook:
     def __init__(self, folder, day):
         self.day = day
         self.rows = {}
+        self.answers = {}  # A quote or a reason for each security that was asked about, since it may have many lots.
         for name in file_names(folder, day):
             try:
                 for security, cells in read_rows(os.path.join(folder, name)):
@@ -45,10 +46,16 @@ class PriceBook:
         """Returns (the price of one share or bond in millionths of a cent, the haircut in basis points)."""
         if security not in self.rows:
             raise NoQuote("it isn't in the price files for %s" % self.day)
-        quotes = set(parse_quote(cells) for cells in self.rows[security])
-        if len(quotes) > 1:
-            raise NoQuote("the price files disagree about it")
-        return quotes.pop()
+        if security not in self.answers:
+            try:
+                self.answers[security] = agreed_quote(self.rows[security])
+            except NoQuote as reason:
+                self.answers[security] = str(reason)
+
+        answer = self.answers[security]
+        if isinstance(answer, str):
+            raise NoQuote(answer)
+        return answer
 
 
 def file_names(folder, day):
@@ -85,6 +92,13 @@ def read_rows(path):
                 raise csv.Error("line %d has a space before a quote" % reader.line_num)
             security, price, haircut = (row[place].strip() for place in places)
             yield security, (price, haircut)
+
+
+def agreed_quote(rows):
+    quotes = set(parse_quote(cells) for cells in rows)
+    if len(quotes) > 1:
+        raise NoQuote("the price files disagree about it")
+    return quotes.pop()
 
 
 def parse_quote(cells):

@@ -138,6 +138,12 @@ class PricerTest(unittest.TestCase):
             pathlib.Path(folder, "2027-01-07-shares.csv").symlink_to("missing")
             self.assertRaisesRegex(PriceFileError, "2027-01-07-shares.csv", PriceBook, folder, DAY)
 
+    def test_asking_again_gives_each_security_its_own_answer(self):
+        book = book_of({"2027-01-07.csv": HEADER + b"A,1,10\nB,2,20\nC,3,30\nC,4,30\n"})
+        for _ in range(2):
+            self.assertEqual([book.quote("A"), book.quote("B")], [(1_0000_0000, 10), (2_0000_0000, 20)])
+            self.assertRaisesRegex(NoQuote, "disagree", book.quote, "C")
+
     def test_the_work_grows_no_faster_than_the_rows_and_the_lots(self):
         for shape, rows_of in {
             "one quote, repeated": lambda size: [b"A,1,10\n"] * size,
