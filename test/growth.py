@@ -1,7 +1,7 @@
 #!/usr/bin/env python3
 """Runs the built program, $PROGRAM, on large inputs of awkward shapes.
 
-Each takes about a second. If the work grew with the square of the input, it would take many minutes.
+Neither the time that it takes nor the size of its report may grow with the square of the input.
 """
 import os
 import subprocess
@@ -28,6 +28,10 @@ class Growth(unittest.TestCase):
     def test_many_lots_of_a_security_that_is_quoted_many_times(self):
         report = report_on([("A", "Acme")] * SIZE, [("A", 2)] * SIZE)
         self.assertRegex(report, r"Total +40,000.00 +0.00 +0.00 +40,000.00\n")
+
+    def test_one_long_name_among_many_rejections(self):
+        report = report_on([("X" * 10_000, "Acme")] + [("B", "Acme")] * 2000, [])
+        self.assertLess(len(report), 200_000)
 
 
 unittest.main()
