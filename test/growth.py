@@ -6,19 +6,20 @@ Neither the time that it takes nor the size of its report may grow with the squa
 import os
 import subprocess
 import unittest
+from collections import namedtuple
 
 from model import write_csv
 
-SIZE = 20_000
+Lot = namedtuple("Lot", "security issuer asset_class rating quantity", defaults=["A", "Acme", "share", "", 1])
+Quote = namedtuple("Quote", "security price haircut", defaults=["A", 2, 0])
 
 
-def report_on(lots, quotes):
-    """Values one share for each (security, issuer) in lots, by quotes of (security, price)."""
+def report_on(lots, quotes, issuers=("Acme",)):
     os.makedirs("prices", exist_ok=True)
     write_csv("schedule.csv", "asset_class,rating,min_bp,max_bp", [("share", "", 0, 0)])
-    write_csv("limits.csv", "issuer,limit", [("Acme", 10**9)])
-    write_csv("pledge.csv", "security,issuer,asset_class,rating,quantity", ((*lot, "share", "", 1) for lot in lots))
-    write_csv("prices/2027-01-07.csv", "security,price,haircut_bp", ((*quote, 0) for quote in quotes))
+    write_csv("limits.csv", "issuer,limit", ((issuer, 10**9) for issuer in issuers))
+    write_csv("pledge.csv", "security,issuer,asset_class,rating,quantity", lots)
+    write_csv("prices/2027-01-07.csv", "security,price,haircut_bp", quotes)
 
     arguments = "--date 2027-01-07 --prices prices --schedule schedule.csv --limits limits.csv pledge.csv"
     return subprocess.check_output([os.environ["PROGRAM"], *arguments.split()], text=True, timeout=60)
@@ -26,12 +27,30 @@ def report_on(lots, quotes):
 
 class Growth(unittest.TestCase):
     def test_many_lots_of_a_security_that_is_quoted_many_times(self):
-        report = report_on([("A", "Acme")] * SIZE, [("A", 2)] * SIZE)
+        report = report_on([Lot()] * 20_000, [Quote()] * 20_000)
         self.assertRegex(report, r"Total +40,000.00 +0.00 +0.00 +40,000.00\n")
 
     def test_one_long_name_among_many_rejections(self):
-        report = report_on([("X" * 10_000, "Acme")] + [("B", "Acme")] * 2000, [])
+        report = report_on([Lot("X" * 10_000)] + [Lot("B")] * 2000, [])
         self.assertLess(len(report), 200_000)
+
+    def test_a_longer_cell_adds_no_more_than_its_own_length_to_the_report(self):
+        names = [f"I{n}" for n in range(500)]
+        counted = [Lot(name, name) for name in names]
+        quotes = [Quote(name) for name in names]
+        rejected = [Lot("B")] * 500
+
+        for place, report_with in {
+            "security": lambda text: report_on([Lot(security=text)] + rejected, []),
+            "rejected issuer": lambda text: report_on([Lot(issuer=text)] + rejected, []),
+            "asset class": lambda text: report_on([Lot(asset_class=text)] + rejected, []),
+            "rating": lambda text: report_on([Lot(rating=text)] + rejected, []),
+            "counted issuer": lambda text: report_on([Lot(issuer=text)] + counted, [Quote()] + quotes, [text] + names),
+            "price": lambda text: report_on(rejected, [Quote("B", price=text)]),
+            "haircut": lambda text: report_on(rejected, [Quote("B", haircut=text)]),
+        }.items():
+            with self.subTest(place):
+                self.assertLessEqual(len(report_with("X" * 2000)) - len(report_with("X" * 1000)), 1000)
 
 
 unittest.main()
