@@ -111,7 +111,8 @@ def parse_quote(cells):
 def parse_number(text, pattern, complaint):
     """Reads a number exactly. As a float, 0.29 would be 0.28999999 once its later digits were dropped."""
     if not pattern.fullmatch(text):
-        raise NoQuote(complaint % text)
+        # The reason is printed for every lot, so it shows only the start of a long cell.
+        raise NoQuote(complaint % (text if len(text) <= 40 else text[:40] + "..."))
     try:
         return Fraction(text)
     except ValueError:  # Python refuses a number with thousands of digits.

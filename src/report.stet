@@ -14,6 +14,9 @@ const issuer_headings: List<Text> = [
 
 const rejection_headings: List<Text> = ["Security", "Issuer", "Quantity", "Reason"]
 
+// Other rows aren't padded to fit a longer name, or a small pledge could make a huge report.
+const max_aligned_bytes = 200
+
 // Whether the row has this text below this heading.
 spec fn has_cell(row: [Text], headings: [Text], heading: Str, text: [u8]) -> Bool {
   row.size == headings.size
@@ -86,7 +89,7 @@ spec fn lists_rejections(text: [u8], positions: [Screened]) -> Bool {
   if count == 0 {
     text == summary
   } else {
-    any unicode.format_table(rows, _) returned table {
+    any lay_out(rows, _) returned table {
       are_rejection_rows(rows, positions) and text == summary + table
     }
   }
@@ -94,7 +97,7 @@ spec fn lists_rejections(text: [u8], positions: [Screened]) -> Bool {
 
 pub fn render(day: time.Date, assessed: Assessment, positions: [Screened]) -> Text {
   // The report is its title, the issuers and the rejections, with nothing else.
-  claim any unicode.format_table(rows, _) returned table {
+  claim any lay_out(rows, _) returned table {
     top = "Collateral at the prices of {day}\n\n{table}\n"
     are_issuer_rows(rows, assessed)
       and top.bytes.is_prefix_of(result)
@@ -105,9 +108,7 @@ pub fn render(day: time.Date, assessed: Assessment, positions: [Screened]) -> Te
 }
 
 fn issuer_table(assessed: Assessment) -> Text {
-  claim any unicode.format_table(rows, _) returned table {
-    are_issuer_rows(rows, assessed) and result == table
-  }
+  claim any lay_out(rows, _) returned table { are_issuer_rows(rows, assessed) and result == table }
 
   var rows: List<List<Text>> = [issuer_headings]
   for issuer, exposure in assessed.issuers {
@@ -126,7 +127,7 @@ fn issuer_table(assessed: Assessment) -> Text {
   }
 
   rows.push(valuation_row("Total", "", assessed.total))
-  unicode.format_table(rows, [:left, :right, :right, :right, :right, :right])
+  lay_out(rows, [:left, :right, :right, :right, :right, :right])
 }
 
 fn valuation_row(name: Str, limit: Str, amounts: Valuation) -> List<Text> {
@@ -167,7 +168,35 @@ fn rejection_table(positions: [Screened]) -> Text {
   summary =
     "Rejected: {count.with_commas()} of {positions.size.with_noun("position", "positions")}\n"
   if count == 0 { return summary }
-  summary + unicode.format_table(rows, [:left, :left, :right, :left])
+  summary + lay_out(rows, [:left, :left, :right, :left])
+}
+
+// Gives each row a line. One that has too long a name isn't lined up with the others.
+fn lay_out(rows: [List<Text>], alignments: [unicode.Align]) -> Text {
+  claim if rows.all(row => row.first_items(2).all(name => name.size <= 200)) {
+    any unicode.format_table(same_rows, _) returned table { same_rows == rows and result == table }
+  }
+
+  if rows.all(row => can_align(row)) { return unicode.format_table(rows, alignments) }
+
+  aligned = unicode.format_table(rows.filter(row => can_align(row)), alignments)
+  lines = aligned.lines()
+  var text = "", next = 0
+  for row in rows {
+    if can_align(row) {
+      text.add("{lines[next]}\n")
+      next += 1
+    } else {
+      text.add(unicode.format_table([row], alignments))
+    }
+  }
+
+  text
+}
+
+// The names are in the first two columns.
+fn can_align(row: [Text]) -> Bool {
+  row.first_items(2).all(cell => cell.size <= max_aligned_bytes)
 }
 
 fn explain(reason: Reason, position: Position) -> Text {

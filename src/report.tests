@@ -54,6 +54,28 @@ test "a name in the pledge can't add a line to the report" {
   expect not text.contains("\u{1b}")
 }
 
+test "a name of up to 200 bytes is lined up, and a longer one pads no other row" {
+  (fits, long) = ("F".repeat(200), "L".repeat(201))
+  rows: List<List<Text>> = [["A", "1"], [long, "2"], [fits, "3"]]
+  expect lay_out(rows, []) == "{"A".pad_end(200)}  1\n{long}  2\n{fits}  3\n"
+}
+
+type NameSize = Int where 1 <= it <= 300
+
+test "each row has its own line, in order, however long its names are" (
+  sizes: List<(NameSize, NameSize)>,
+) {
+  var rows = List<List<Text>>()
+  for at, (first, second) in sizes { rows.push(["A".repeat(first), "B".repeat(second), "{at}"]) }
+  text = lay_out(rows, [:left, :right])
+  expect text.lines().map(line => line.words().list().join(" ")) == rows.map(row => row.join(" "))
+}
+
+test "a long name can't add a line to the report either" {
+  rows: List<List<Text>> = [["A\nB", "1"], ["{"L".repeat(200)}\nTotal", "2"], ["C", "3"]]
+  expect lay_out(rows, []).lines().size == 3
+}
+
 test explain {
   :unpriced("no file has it"), bond => "not priced: no file has it"
   :out_of_band(-5, schedule.Band { low: 1, high: 2 }), bond => "its haircut of -5 bp is outside the band of 1 to 2 bp"
