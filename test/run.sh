@@ -25,7 +25,7 @@ expect_text err 'No such file or directory'
 
 if [ -w /dev/full ]; then
   expect_exit 3 "$sample/prices" /dev/full
-  expect_text err 'the report is incomplete'
+  expect_text err 'haircut-check: the report is incomplete: standard output: the disk is full'
 fi
 
 # Python can't read outside the folder of prices, even a file that the program itself reads.
