@@ -132,7 +132,7 @@ fn main() -> u8 {
   }
 
   io.write_stdout(text) catch e {
-    return io.report(3, "{program}: the report is incomplete: {e}")
+    return io.report(3, system.unquoted_line("{program}: the report is incomplete: {e.unquoted()}"))
   }
 
   0
