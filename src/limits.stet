@@ -11,6 +11,9 @@ data Row { issuer: Name, limit: Limit }
 
 Row is csv.Csv
 
+// The code and the claims below both take a limit's units for cents.
+claim every limit: Amount { (limit == 1) == (limit.units == 100) }
+
 spec fn names_an_issuer_twice(rows: [Row]) -> Bool {
   any j in 0..rows.size {
     any i in 0..j { rows[i].issuer == rows[j].issuer }
