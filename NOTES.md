@@ -1,7 +1,15 @@
 # Notes
 
 ## Open questions
-None.
+1. Should a security's issuer, asset class and rating be checked against a file of the desk's? Today
+   the pledge is believed. So an Acme bond that's listed under Treasury uses Treasury's limit, and
+   escapes Acme's. Checking would need those columns in the price files, or a new file.
+2. Should a price file be refused if its last line has no line end? Today it's read, since CSV allows
+   that. So if a file is cut off inside its last number, a haircut of 2000 can be read as 200, which
+   counts if the band allows it. Refusing would also turn away sound files that end that way.
+3. Should the total's row be set apart from an issuer that's named "Total"? Today that issuer is valued
+   rightly, but two rows begin with Total, and the real one is the last and has no limit. A script
+   that takes the first gets the wrong amount. A line above the total would change the layout.
 
 ## Rules that must always hold
 1. A position whose haircut is outside its schedule band is rejected and never counted, whatever its
@@ -27,17 +35,22 @@ None.
   first reason is given: no band, not priced, out of band, and then the others in that order.
 - The module isn't asked about a position that has no band.
 - The module can't price a security that's missing from the day's files, has two different quotes
-  there, or has a price that isn't a plain decimal or a haircut that isn't a whole number. Another
-  day's prices never stand in. Prices are compared to eight decimal places.
+  there, or has a price that isn't a plain decimal, a haircut that isn't a whole number, or either
+  with too many digits to count. Another day's prices never stand in. Prices are compared to eight
+  decimal places. A reason shows at most 40 characters of a bad price or haircut.
 - Rejected positions use up none of their issuer's limit.
-- Names match exactly, apart from spaces around them. So "ACME" doesn't get the limit of "Acme", and
-  a blank rating matches only a blank one.
+- Names match exactly, apart from spaces of any kind around them, such as tabs and no-break spaces.
+  So "ACME" doesn't get the limit of "Acme", and a blank rating matches only a blank one.
 - The pledge is believed about each security's issuer, asset class and rating.
 - A security may be pledged on several lines, and each counts. The pledge is refused if they differ
   in issuer, asset class or rating.
 - Nothing is valued if the schedule or the limits name something twice, a row in one of them or in
   the pledge is invalid, the day has no price files, or one of those is damaged, as by a short row.
-- Below a file's header, a blank line is skipped, and so is a row whose cells are all empty.
+- A space outside a cell's quotes makes its file invalid. So does a cell of over 131,072 characters in
+  a price file, or two columns with one name in the schedule, the limits or the pledge, even unused.
+- Below a file's header, an empty line is skipped, and so is a full row whose cells are all blank.
+- The date has to be in the years 1 to 9999. If an option is given twice, the last one counts.
 - Nothing is valued if the total market value is over 92,233,720,368,547,758.07.
 - Issuers are listed in the order that the pledge first names them. One with no counted position
   appears only among the rejections.
+- A row of the report with a name of over 200 bytes is printed whole, but isn't lined up with the rest.

@@ -45,7 +45,7 @@ A day's price files are all those in the folder that are named `YYYY-MM-DD*.csv`
 
 The proofs run from the rows that are read from the schedule, the limits and the pledge, and from
 Python's answers, to the cells of the report that's printed. They assume the claims of Stet's own
-libraries. `stet prove --list-claims` lists them.
+libraries, and don't say that the program never crashes. `stet prove --list-claims` lists them.
 
 **The files**
 - The bands, limits and positions that are used are just those in the rows of the files that were
@@ -94,9 +94,12 @@ libraries. `stet prove --list-claims` lists them.
 - Reading the command line, and turning a file's text into rows. That includes which rows are invalid.
 - All of the Python code: which files it reads, which securities it can't price, and its cutting of
   prices to eight places. So is the fact that the folder it's handed is the folder of prices.
-- The wording of each reason, the order of the issuers, and how cells are lined up as a table.
+- The wording of each reason, the order of the issuers, and how cells are lined up as a table. In a
+  table that has a name of over 200 bytes, that includes giving each row its line.
 - Which exit code and message each failure gets.
 
 test/model.py compares the built program's amounts, reasons and order with a plain model's on random
 pledges, of up to 100,000 positions. test/compare_pledges.py checks that it never values a pledge
-above a larger or an unrounded one.
+above a larger or an unrounded one. test/padding.py checks that all four kinds of file are read alike,
+whatever spaces are around their cells, and test/growth.py tries large inputs of awkward shapes.
+test/faulty_python.py tries the guard and the sandbox on Python code that misbehaves.
