@@ -46,8 +46,8 @@
   in issuer, asset class or rating.
 - Nothing is valued if the schedule or the limits name something twice, a row in one of them or in
   the pledge is invalid, the day has no price files, or one of those is damaged, as by a short row.
-- A space outside a cell's quotes makes its file invalid. So does a cell of over 131,072 characters in
-  a price file, or two columns with one name in the schedule, the limits or the pledge, even unused.
+- A file is refused if a cell that's used has a space outside its quotes. So is a price file with any
+  cell of over 131,072 characters, and any other file with two columns of one name, even unused ones.
 - Below a file's header, an empty line is skipped, and so is a full row whose cells are all blank.
 - The date has to be in the years 1 to 9999. If an option is given twice, the last one counts.
 - Nothing is valued if the total market value is over 92,233,720,368,547,758.07.
