@@ -45,9 +45,12 @@ pub fn parse(text: Str) -> Schedule {
   claim if records.read<Row>(text) returns rows { fails == names_a_category_twice(rows) }
 
   var bands = Schedule()
-  for row in records.read<Row>(text) {
+  rows = records.read<Row>(text)
+  for at, row in rows {
     category = Category { asset_class: row.asset_class, rating: row.rating }
     if bands.has(category) {
+      // Without this step, the proof needs the longer search.
+      prove any earlier in 0..at { category_of(rows[earlier]) == category }
       fail InvalidFile { message: "{category.text()} has two bands" }
     }
 
