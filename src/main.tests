@@ -179,7 +179,7 @@ test "a file that can't be used is named, and nothing is valued" with scenarios 
 test "a day with no prices isn't valued" with scenarios {
   with_sample(() => {
     expect check(day: "2027-01-08")
-      == refusal("testdata/prices: PriceFileError: there are no price files for 2027-01-08")
+      == refusal("testdata/prices: there are no price files for 2027-01-08")
   })
 }
 

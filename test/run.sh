@@ -21,7 +21,7 @@ expect_exit 0 "$sample/prices" out
 expect_text out '3,494,431.71  500,000.00  90,527.12  2,903,904.59'
 
 expect_exit 2 missing out
-expect_text err 'No such file or directory'
+expect_text err "haircut-check: missing: the folder can't be read: No such file or directory"
 
 if [ -w /dev/full ]; then
   expect_exit 3 "$sample/prices" /dev/full
