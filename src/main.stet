@@ -2,6 +2,7 @@
 //
 // Prints what a pledge is worth after concentration limits and haircuts, and what was rejected.
 import cli
+import glue
 import grants
 import io
 import system
@@ -96,7 +97,12 @@ fn run(options: Options) -> Text {
   issuer_limits = load(options.limits, limits.parse)
   positions = load(options.pledge, pledge.parse)
   book = Pricing.open_book(grants.readable(options.prices.path()), options.date) catch e {
-    fail Failure { message: "{options.prices}: {e.message}" }
+    message = match e {
+      pricing.UnusablePrices(unusable) => unusable.message
+      glue.LibraryError(unexpected) => unexpected.message
+    }
+
+    fail Failure { message: "{options.prices}: {message}" }
   }
 
   screened = screening.screen_all(positions, bands, issuer_limits, book)

@@ -4,7 +4,7 @@ from __future__ import annotations
 from datetime import date
 
 import pricer
-from stet import Band, Quote
+from stet import Band, Quote, UnusablePrices
 
 
 def fits_int(number: int) -> bool:
@@ -31,4 +31,7 @@ class PriceBook:
 
 
 def open_book(folder: str, day: date) -> PriceBook:
-    return PriceBook(pricer.PriceBook(folder, day))
+    try:
+        return PriceBook(pricer.PriceBook(folder, day))
+    except pricer.PriceFileError as error:
+        raise UnusablePrices(str(error)) from error

@@ -19,8 +19,11 @@ pub type Quote =
   | out_of_band(haircut: Int)
   | unpriced(reason: Text)
 
+// Why the day's files can't be used at all, in the desk's words.
+pub data UnusablePrices { message: Text }
+
 pub port Pricing {
-  open_book(folder: grants.Readable, day: Day) -> PriceBook fails glue.LibraryError
+  open_book(folder: grants.Readable, day: Day) -> PriceBook fails UnusablePrices | glue.LibraryError
 
   // A broken claim stops the whole run, while a bad haircut should only reject its position. So
   // pricing.py sorts each answer by the band, and the claim checks that it was sorted rightly.

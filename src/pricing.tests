@@ -38,7 +38,7 @@ test "the largest price comes back whole" {
 }
 
 test "a day with no files fails" {
-  expect quote_on("2027-01-08", "PLAIN", Band { low: 0, high: 500 }) fails glue.LibraryError {
-    message: "PriceFileError: there are no price files for 2027-01-08",
+  expect quote_on("2027-01-08", "PLAIN", Band { low: 0, high: 500 }) fails UnusablePrices {
+    message: "there are no price files for 2027-01-08",
   }
 }
