@@ -5,6 +5,10 @@ const sample_schedule: [u8] = embed "../testdata/schedule.csv"
 const sample_limits: [u8] = embed "../testdata/limits.csv"
 const sample_pledge: [u8] = embed "../testdata/pledge.csv"
 
+fn write_pledge(rows: [Str]) {
+  write_file("pledge", "security,issuer,asset_class,rating,quantity\n{rows.join("\n")}\n")
+}
+
 fn with_sample(scene: fn()) {
   scenarios.run(
     main,
@@ -27,11 +31,20 @@ fn check(
 // Expects this report, below its title, for a pledge that's valued by a folder in testdata/.
 fn expect_report(prices: Str, rows: [Str], tables: Str) {
   with_sample(() => {
-    write_file("pledge", "security,issuer,asset_class,rating,quantity\n{rows.join("\n")}\n")
+    write_pledge(rows)
     expect check(prices: prices)
       == CommandResult { stdout: "Collateral at the prices of 2027-01-07\n\n{tables}\n" }
   })
 }
+
+// Its bands overlap, so that a wrong haircut or rating can still be inside one.
+const wide_schedule = """
+  asset_class,rating,min_bp,max_bp
+  government,AAA,0,400
+  corporate,A,100,1000
+  corporate,BB,100,2500
+  equity,,1500,3000
+  """
 
 fn refusal(message: Str) -> CommandResult {
   CommandResult { exit_code: 2, stderr: "haircut-check: {message}\n" }
@@ -180,6 +193,17 @@ test "a day with no prices isn't valued" with scenarios {
   with_sample(() => {
     expect check(day: "2027-01-08")
       == refusal("testdata/prices: there are no price files for 2027-01-08")
+  })
+}
+
+test "a price file that's cut off inside its last haircut isn't believed" with scenarios {
+  with_sample(() => {
+    write_file("schedule", wide_schedule)
+    write_pledge(["ACME-2031,Acme,corporate,BB,1000"])
+    expect check(prices: "cut-off") == refusal(
+      "testdata/cut-off: '2027-01-07-bonds.csv': "
+        + "it doesn't end with a line end, so it may have been cut off"
+    )
   })
 }
 

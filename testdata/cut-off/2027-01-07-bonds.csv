@@ -1,0 +1,2 @@
+security,price,haircut_bp
+ACME-2031,1000,200
