@@ -5,6 +5,7 @@ import datetime
 import itertools
 import pathlib
 import random
+import re
 import sys
 import tempfile
 import unittest
@@ -21,6 +22,14 @@ def book_of(files):
         for name, contents in files.items():
             pathlib.Path(folder, name).write_bytes(contents)
         return PriceBook(folder, DAY)
+
+
+def refusal_of(files):
+    try:
+        book_of(files)
+    except PriceFileError as error:
+        return str(error)
+    return ""
 
 
 def quote(rows):
@@ -128,6 +137,26 @@ class PricerTest(unittest.TestCase):
             for sound in ["2027-01-07-a.csv", "2027-01-07-z.csv"]:
                 files = {"2027-01-07-m.csv": contents, sound: HEADER + b"A,1,10\n"}
                 self.assertRaisesRegex(PriceFileError, message, book_of, files)
+
+    def test_a_file_that_is_cut_anywhere_gives_whole_lines_or_nothing(self):
+        rows = [("security", "name", "price", "haircut_bp"), ("A", '"Acme, Inc."', "1000", "2000"),
+                ("B", "Soci\xe9t\xe9", "12.25", '"1500"'), ("C", "", "99.5", "500")]
+        quotes = [("A", (1000_0000_0000, 2000)), ("B", (12_2500_0000, 1500)), ("C", (99_5000_0000, 500))]
+
+        missed = []
+        for columns, end in itertools.product(itertools.permutations(range(4)), ["\n", "\r\n", "\r"]):
+            lines = [(",".join(row[column] for column in columns) + end).encode() for row in rows]
+            whole, line_ends = b"".join(lines), list(itertools.accumulate(map(len, lines)))
+            for size in range(len(whole) + 1):
+                files = {"2027-01-07-a.csv": HEADER, "2027-01-07-m.csv": whole[:size], "2027-01-07-z.csv": HEADER}
+                if size in line_ends:
+                    book = book_of(files)
+                    for security, expected in quotes[:line_ends.index(size)]:
+                        self.assertEqual(book.quote(security), expected)
+                elif whole[:size] != lines[0].rstrip() + b"\r":  # A header and a CR are a sound file too.
+                    if not re.search("2027-01-07-m.csv.* may have been cut off", refusal_of(files)):
+                        missed.append(whole[:size])
+        self.assertEqual(len(missed), 0, f"cuts such as {missed[-3:]}")
 
     def test_a_space_before_a_quoted_name_hides_no_disagreement(self):
         self.assertRaisesRegex(PriceFileError, "line 3 has a space before a quote", quote, b'A,10,5\n "A",1,5\n')
