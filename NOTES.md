@@ -4,10 +4,7 @@
 1. Should a security's issuer, asset class and rating be checked against a file of the desk's? Today
    the pledge is believed. So an Acme bond that's listed under Treasury uses Treasury's limit, and
    escapes Acme's. Checking would need those columns in the price files, or a new file.
-2. Should a price file be refused if its last line has no line end? Today it's read, since CSV allows
-   that. So if a file is cut off inside its last number, a haircut of 2000 can be read as 200, which
-   counts if the band allows it. Refusing would also turn away sound files that end that way.
-3. Should the total's row be set apart from an issuer that's named "Total"? Today that issuer is valued
+2. Should the total's row be set apart from an issuer that's named "Total"? Today that issuer is valued
    rightly, but two rows begin with Total, and the real one is the last and has no limit. A script
    that takes the first gets the wrong amount. A line above the total would change the layout.
 
@@ -22,6 +19,7 @@
 6. The Python module is handed only the folder of price files.
 7. Adding a position, or raising a counted position's quantity or price, never lowers an issuer's
    eligible value, short of amounts too large to count.
+8. Nothing is valued from a price file that stops in the middle of a line.
 
 ## Other rules
 - A price is a rate, and needn't be whole cents. It counts to eight decimal places, and later digits
@@ -46,6 +44,8 @@
   in issuer, asset class or rating.
 - Nothing is valued if the schedule or the limits name something twice, a row in one of them or in
   the pledge is invalid, the day has no price files, or one of those is damaged, as by a short row.
+- A price file's line end is LF, CR LF or a lone CR. But one that has a CR LF and stops after a CR
+  counts as cut off, and so does an empty one.
 - A file is refused if a cell that's used has a space outside its quotes. So is a price file with any
   cell of over 131,072 characters, and any other file with two columns of one name, even unused ones.
 - Below a file's header, an empty line is skipped, and so is a full row whose cells are all blank.

@@ -41,6 +41,10 @@ All are UTF-8 CSV with a header, and all amounts are in one currency. Other colu
 
 A day's price files are all those in the folder that are named `YYYY-MM-DD*.csv`.
 
+A price file has to end with a line end. Otherwise it may have been cut off, and nothing is valued.
+A cut that falls exactly at a line end can't be seen, and the rows after it are just missing. The
+other three files may end without one.
+
 ## What's proved
 
 The proofs run from the rows that are read from the schedule, the limits and the pledge, and from

@@ -5,6 +5,7 @@ Each has the columns security, price and haircut_bp. This module knows nothing o
 returns whatever numbers the files hold.
 """
 import csv
+import io
 import os
 import re
 from fractions import Fraction
@@ -71,9 +72,19 @@ def file_names(folder, day):
     return sorted(names)
 
 
+def read_whole(path):
+    """Reads a file just once, so the bytes that are checked are those that are used, even if it's growing."""
+    with open(path, "rb") as file:
+        contents = file.read()
+    # A CR ends a line by itself, except in a file where it's half of a CR LF.
+    if not contents.endswith(b"\n" if b"\r\n" in contents else (b"\n", b"\r")):
+        raise csv.Error("it doesn't end with a line end, so it may have been cut off")
+    return contents
+
+
 def read_rows(path):
     """Yields (security, (price, haircut)) for each row of a file, all as text."""
-    with open(path, encoding="utf-8-sig", newline="") as file:
+    with io.TextIOWrapper(io.BytesIO(read_whole(path)), encoding="utf-8-sig", newline="") as file:
         reader = csv.reader(file, strict=True)
         header = [name.strip() for name in next(reader, [])]
         for column in COLUMNS:

@@ -207,6 +207,32 @@ test "a price file that's cut off inside its last haircut isn't believed" with s
   })
 }
 
+test "the files that are typed by hand needn't end with a line end" with scenarios {
+  with_sample(() => {
+    write_file("schedule", wide_schedule)
+    write_file("limits", "issuer,limit\nTotal,1000000.00\nAcme,50000.00")
+    write_file(
+      "pledge",
+      "security,issuer,asset_class,rating,quantity\nTTE,Total,equity,,1000\nACME,Acme,equity,,1000",
+    )
+
+    // An issuer that's named Total has a limit, and the real total is the last row.
+    expect check(prices: "crlf") == CommandResult {
+      stdout: """
+        Collateral at the prices of 2027-01-07
+
+        Issuer         Limit  Market value  Excess    Haircut   Eligible
+        Total   1,000,000.00     60,000.00    0.00  12,000.00  48,000.00
+        Acme       50,000.00     30,000.00    0.00   6,000.00  24,000.00
+        Total                    90,000.00    0.00  18,000.00  72,000.00
+
+        Rejected: 0 of 2 positions
+
+        """,
+    }
+  })
+}
+
 test "a date that Python can't hold is a bad option" with scenarios {
   with_sample(() => {
     expect check(day: "0000-01-01")

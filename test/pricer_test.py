@@ -126,7 +126,8 @@ class PricerTest(unittest.TestCase):
 
     def test_a_damaged_file_is_refused(self):
         for contents, message in [
-            (b"", "needs one column named security"),
+            (b"", "may have been cut off"),
+            (b"\n", "needs one column named security"),
             (b"security,price,price,haircut_bp\n", "needs one column named price"),
             (HEADER + b"A,1,250.00,10\n", "line 2 has a different number of cells"),
             (HEADER + b"A,1\n", "line 2 has a different number of cells"),

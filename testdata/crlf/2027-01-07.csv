@@ -1,0 +1,3 @@
+security,price,haircut_bp
+TTE,60,2000
+ACME,30,2000
