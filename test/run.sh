@@ -8,7 +8,7 @@ sample=$(dirname "$0")/../testdata
 # exit code.
 expect_exit() {
   code=0
-  "$PROGRAM" --date 2027-01-07 --prices "$2" --schedule "$sample/schedule.csv" \
+  timeout 15 "$PROGRAM" --date 2027-01-07 --prices "$2" --schedule "$sample/schedule.csv" \
     --limits "$sample/limits.csv" "$sample/pledge.csv" > "$3" 2> err || code=$?
   [ "$code" = "$1" ] || { echo "$2: expected exit code $1, but got $code: $(cat err)"; exit 1; }
 }
@@ -35,3 +35,9 @@ for name in schedule limits pledge; do
   expect_exit 2 linked out
   expect_text err 'Permission denied'
 done
+
+mkdir piped
+cp "$sample"/prices/* piped
+mkfifo piped/2027-01-07-feed.csv
+expect_exit 2 piped out
+expect_text err "haircut-check: piped: '2027-01-07-feed.csv': it isn't an ordinary file"
