@@ -39,7 +39,8 @@ All are UTF-8 CSV with a header, and all amounts are in one currency. Other colu
 | Pledge | `security,issuer,asset_class,rating,quantity` | A whole number of shares or bonds. |
 | Prices | `security,price,haircut_bp` | The price of one share or one bond, not a percentage of par. |
 
-A day's price files are all those in the folder that are named `YYYY-MM-DD*.csv`.
+A day's price files are all those in the folder that are named `YYYY-MM-DD*.csv`. If one of them
+is neither an ordinary file nor a link to one, such as a named pipe, nothing is valued.
 
 A price file has to end with a line end. Otherwise it may have been cut off, and nothing is valued.
 A cut that falls exactly at a line end can't be seen, and the rows after it are just missing. The

@@ -8,6 +8,7 @@ import csv
 import io
 import os
 import re
+import stat
 from fractions import Fraction
 
 COLUMNS = ("security", "price", "haircut_bp")
@@ -74,6 +75,9 @@ def file_names(folder, day):
 
 def read_whole(path):
     """Reads a file just once, so the bytes that are checked are those that are used, even if it's growing."""
+    # Opening a pipe waits for a writer, and reading a device may never end.
+    if not stat.S_ISREG(os.stat(path).st_mode):
+        raise csv.Error("it isn't an ordinary file")
     with open(path, "rb") as file:
         contents = file.read()
     # A CR ends a line by itself, except in a file where it's half of a CR LF.
