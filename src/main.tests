@@ -29,8 +29,9 @@ fn check(
 }
 
 // Expects this report, below its title, for a pledge that's valued by a folder in testdata/.
-fn expect_report(prices: Str, rows: [Str], tables: Str) {
+fn expect_report(prices: Str, rows: [Str], tables: Str, files: [(Str, Str)] = []) {
   with_sample(() => {
+    for (name, text) in files { write_file(name, text) }
     write_pledge(rows)
     expect check(prices: prices)
       == CommandResult { stdout: "Collateral at the prices of 2027-01-07\n\n{tables}\n" }
@@ -45,6 +46,8 @@ const wide_schedule = """
   corporate,BB,100,2500
   equity,,1500,3000
   """
+
+const low_acme_limit = "issuer,limit\nTreasury,5000000.00\nAcme,50000.00\nBolt,250000.00\n"
 
 fn refusal(message: Str) -> CommandResult {
   CommandResult { exit_code: 2, stderr: "haircut-check: {message}\n" }
@@ -170,6 +173,85 @@ test "a name that ends in a no-break space in both files is priced" with scenari
 
     Rejected: 0 of 1 position
     """)
+}
+
+test "a bond can't be put under another issuer's limit" with scenarios {
+  rows = [
+    "T-2031,Treasury,government,AAA,100", "ACME-2031,Treasury,corporate,BB,1000",
+    "ACME-2033,Acme,corporate,BB,1000",
+  ]
+  expect_report(
+    "issuers",
+    rows,
+    """
+      Issuer           Limit  Market value      Excess    Haircut    Eligible
+      Treasury  5,000,000.00     99,515.62        0.00   1,990.32   97,525.30
+      Acme         50,000.00  1,000,000.00  950,000.00  10,000.00   40,000.00
+      Total                   1,099,515.62  950,000.00  11,990.32  137,525.30
+
+      Rejected: 1 of 3 positions
+      Security   Issuer    Quantity  Reason
+      ACME-2031  Treasury     1,000  the price files give its issuer as Acme
+      """,
+    files: [("schedule", wide_schedule), ("limits", low_acme_limit)],
+  )
+}
+
+test "the first difference from the price files is given, ahead of the haircut" with scenarios {
+  rows = [
+    "B1,Bolt,corporate,A,10", "B2,Bolt,corporate,A,10", "B3,Bolt,corporate,A,10",
+    "B4,Bolt,corporate,A,10", "B5,Bolt,corporate,B,10", "B6,Bolt,corporate,A,10",
+    "BOLT,Bolt,equity,,100",
+  ]
+  expect_report(
+    "labels",
+    rows,
+    """
+      Issuer       Limit  Market value  Excess  Haircut  Eligible
+      Bolt    250,000.00      1,237.00    0.00   216.48  1,020.52
+      Total                   1,237.00    0.00   216.48  1,020.52
+
+      Rejected: 6 of 7 positions
+      Security  Issuer  Quantity  Reason
+      B1        Bolt          10  the price files give its rating as BB
+      B2        Bolt          10  the price files give its asset class as equity
+      B3        Bolt          10  the price files give it no rating
+      B4        Bolt          10  the price files give its issuer as Acme
+      B5        Bolt          10  the schedule has no band for corporate rated B
+      B6        Bolt          10  its haircut of 1001 bp is outside the band of 100 to 1000 bp
+      """,
+    files: [("schedule", wide_schedule)],
+  )
+}
+
+test "a missing column or a blank issuer says nothing, and two issuers disagree" with scenarios {
+  rows = [
+    "B1,Bolt,corporate,A,10", "B2,Bolt,corporate,A,20", "B3,Bolt,corporate,A,30",
+    "B4,Bolt,corporate,A,40",
+  ]
+  expect_report(
+    "some-labels",
+    rows,
+    """
+      Issuer       Limit  Market value  Excess   Haircut   Eligible
+      Bolt    250,000.00     36,000.00    0.00  1,800.00  34,200.00
+      Total                  36,000.00    0.00  1,800.00  34,200.00
+
+      Rejected: 2 of 4 positions
+      Security  Issuer  Quantity  Reason
+      B2        Bolt          20  the price files give its issuer as Acme
+      B4        Bolt          40  not priced: the price files disagree about it
+      """,
+    files: [("schedule", wide_schedule)],
+  )
+}
+
+test "a price file with two columns of ratings is refused" with scenarios {
+  with_sample(() => {
+    write_pledge(["B1,Bolt,corporate,A,10"])
+    expect check(prices: "two-ratings")
+      == refusal("testdata/two-ratings: '2027-01-07.csv': it has more than one column named rating")
+  })
 }
 
 test "a no-break space doesn't give an issuer a second limit" with scenarios {
