@@ -7,14 +7,30 @@ import math
 import os
 import random
 import re
+import shutil
 import subprocess
 import sys
 from collections import OrderedDict, namedtuple
 from decimal import ROUND_DOWN, Decimal
 from fractions import Fraction
 
-Position = namedtuple("Position", "security issuer asset_class rating quantity price haircut")
+# The security has a row in the price files for each of `rows`, which gives that row's other cells by column.
+Position = namedtuple("Position", "security issuer asset_class rating quantity price haircut rows", defaults=[[{}]])
 CATEGORIES = [(asset_class, rating) for asset_class in ["bond", "share"] for rating in ["A", "B", ""]]
+
+
+def draw_rows(rng, pledged, issuers):
+    """Each row has some of the three columns. Most bear the pledge out, and most agree with each other."""
+    others = {"issuer": issuers[:3], "asset_class": ["bond", "share"], "rating": ["A", "B"]}
+
+    def draw_cell(column, usual):
+        if rng.random() < 0.93:
+            return usual
+        return rng.choice(others[column] + ["", usual.swapcase(), usual + "x", "L" * rng.randint(39, 42)])
+
+    truth = {column: draw_cell(column, cell) for column, cell in pledged.items()}
+    return [{column: draw_cell(column, cell) for column, cell in truth.items() if rng.random() < 0.4}
+            for _ in range(rng.randint(1, 3))]
 
 
 def generate(rng, size):
@@ -38,7 +54,9 @@ def generate(rng, size):
         price = Decimal(rng.randint(0, most * 10 ** (places - 3))).scaleb(-places)
         if rng.random() < 0.05:
             price = None
-        positions.append(Position(f"S{n}", rng.choice(issuers), *category, rng.randint(1, most), price, haircut))
+        issuer = rng.choice(issuers)
+        rows = draw_rows(rng, {"issuer": issuer, "asset_class": category[0], "rating": category[1]}, issuers)
+        positions.append(Position(f"S{n}", issuer, *category, rng.randint(1, most), price, haircut, rows))
     return bands, limits, positions
 
 
@@ -48,6 +66,16 @@ def reason_to_reject(position, band, limits):
         return f"the schedule has no band for {kind}"
     if position.price is None:
         return "not priced: it isn't in the price files for 2027-01-07"
+
+    said = {column: {row[column] for row in position.rows if column in row and (row[column] or column == "rating")}
+            for column in ["issuer", "asset_class", "rating"]}
+    if any(len(cells) > 1 for cells in said.values()):
+        return "not priced: the price files disagree about it"
+    for column, cells in said.items():
+        for cell in cells - {getattr(position, column)}:
+            shown = cell[:40] + "..." * (len(cell) > 40)
+            return "the price files give " + (f"its {column.replace('_', ' ')} as {shown}" if cell else "it no rating")
+
     if not band[0] <= position.haircut <= band[1]:
         return f"its haircut of {position.haircut} bp is outside the band of {band[0]} to {band[1]} bp"
     if position.issuer not in limits:
@@ -93,12 +121,18 @@ def write_csv(path, header, rows):
 
 def run_program(bands, limits, positions):
     """Returns what `model` does, as read from the program's report."""
-    os.makedirs("prices", exist_ok=True)
+    shutil.rmtree("prices", ignore_errors=True)
+    os.mkdir("prices")
     write_csv("schedule.csv", "asset_class,rating,min_bp,max_bp", ((*key, *band) for key, band in bands.items()))
     write_csv("limits.csv", "issuer,limit", ((key, "%d.%02d" % divmod(cents, 100)) for key, cents in limits.items()))
     write_csv("pledge.csv", "security,issuer,asset_class,rating,quantity", (position[:5] for position in positions))
-    write_csv("prices/2027-01-07.csv", "security,price,haircut_bp",
-              ((each.security, f"{each.price:f}", each.haircut) for each in positions if each.price is not None))
+
+    files = {(): []}  # There's one for each set of columns.
+    for each in positions:
+        for row in each.rows if each.price is not None else []:
+            files.setdefault(tuple(row), []).append((each.security, f"{each.price:f}", each.haircut, *row.values()))
+    for number, (columns, rows) in enumerate(files.items()):
+        write_csv(f"prices/2027-01-07-{number}.csv", ",".join(["security,price,haircut_bp", *columns]), rows)
 
     arguments = "--date 2027-01-07 --prices prices --schedule schedule.csv --limits limits.csv pledge.csv"
     report = subprocess.check_output([os.environ["PROGRAM"], *arguments.split()], text=True)
