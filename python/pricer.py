@@ -1,8 +1,9 @@
 """The desk's pricing module: each security's price and haircut, from one day's price files.
 
 A day's files are those in the folder that are named YYYY-MM-DD*.csv, such as 2027-01-07-bonds.csv.
-Each has the columns security, price and haircut_bp. This module knows nothing of the schedule, and
-returns whatever numbers the files hold.
+Each has the columns security, price and haircut_bp, and may have issuer, asset_class and rating, which
+are a security's labels. This module knows nothing of the schedule or the pledge, and returns whatever
+the files hold.
 """
 import csv
 import io
@@ -12,6 +13,7 @@ import stat
 from fractions import Fraction
 
 COLUMNS = ("security", "price", "haircut_bp")
+LABELS = ("issuer", "asset_class", "rating")
 DECIMAL = re.compile(r"-?[0-9]+(\.[0-9]+)?")
 WHOLE = re.compile(r"-?[0-9]+")
 SPACE_THEN_QUOTE = re.compile(r'\s+"')
@@ -32,11 +34,14 @@ class PriceBook:
     def __init__(self, folder, day):
         self.day = day
         self.rows = {}
+        self.said = {}  # Each (column, label) that any row gives a security.
         self.answers = {}  # A quote or a reason for each security that was asked about, since it may have many lots.
         for name in file_names(folder, day):
             try:
-                for security, cells in read_rows(os.path.join(folder, name)):
+                for security, cells, labels in read_rows(os.path.join(folder, name)):
                     self.rows.setdefault(security, []).append(cells)
+                    if labels:
+                        self.said.setdefault(security, set()).update(labels)
             except OSError as error:
                 raise PriceFileError("%r: %s" % (name, error.strerror)) from error
             except UnicodeDecodeError as error:
@@ -50,7 +55,7 @@ class PriceBook:
             raise NoQuote("it isn't in the price files for %s" % self.day)
         if security not in self.answers:
             try:
-                self.answers[security] = agreed_quote(self.rows[security])
+                self.answers[security] = agreed_quote(self.rows[security], self.said.get(security, ()))
             except NoQuote as reason:
                 self.answers[security] = str(reason)
 
@@ -58,6 +63,10 @@ class PriceBook:
         if isinstance(answer, str):
             raise NoQuote(answer)
         return answer
+
+    def labels(self, security):
+        """Returns what the files say of a security that has a quote, by column. A rating of "" is unrated."""
+        return dict(self.said.get(security, ()))
 
 
 def file_names(folder, day):
@@ -87,14 +96,12 @@ def read_whole(path):
 
 
 def read_rows(path):
-    """Yields (security, (price, haircut)) for each row of a file, all as text."""
+    """Yields (security, (price, haircut), [(column, label)]) for each row of a file, all as text."""
     with io.TextIOWrapper(io.BytesIO(read_whole(path)), encoding="utf-8-sig", newline="") as file:
         reader = csv.reader(file, strict=True)
-        header = [name.strip() for name in next(reader, [])]
-        for column in COLUMNS:
-            if header.count(column) != 1:
-                raise csv.Error("it needs one column named %s" % column)
-        places = [header.index(column) for column in COLUMNS]
+        header = read_header(reader)
+        label_columns = [column for column in LABELS if column in header]
+        places = [header.index(column) for column in (*COLUMNS, *label_columns)]
 
         for row in reader:
             if not row:
@@ -105,13 +112,30 @@ def read_rows(path):
             # csv leaves such a cell's quote marks in it, so the row would be about another security.
             if any(SPACE_THEN_QUOTE.match(row[place]) for place in places):
                 raise csv.Error("line %d has a space before a quote" % reader.line_num)
-            security, price, haircut = (row[place].strip() for place in places)
-            yield security, (price, haircut)
+            security, price, haircut, *labels = [row[place].strip() for place in places]
+            # A blank rating says that the security is unrated. Any other blank says nothing.
+            said = [(column, label) for column, label in zip(label_columns, labels) if label or column == "rating"]
+            yield security, (price, haircut), said
 
 
-def agreed_quote(rows):
+def read_header(reader):
+    cells = next(reader, [])
+    header = [cell.strip() for cell in cells]
+    for column in COLUMNS:
+        if header.count(column) != 1:
+            raise csv.Error("it needs one column named %s" % column)
+    for column in LABELS:
+        if header.count(column) > 1:
+            raise csv.Error("it has more than one column named %s" % column)
+    # With its quote marks left in, a label's column would be passed over, and the pledge believed.
+    if any(SPACE_THEN_QUOTE.match(cell) and cell.replace('"', "").strip() in LABELS for cell in cells):
+        raise csv.Error("the header has a space before a quote")
+    return header
+
+
+def agreed_quote(rows, said):
     quotes = set(parse_quote(cells) for cells in rows)
-    if len(quotes) > 1:
+    if len(quotes) > 1 or len(said) > len(dict(said)):  # A dict keeps one label for each column.
         raise NoQuote("the price files disagree about it")
     return quotes.pop()
 

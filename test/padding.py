@@ -23,6 +23,9 @@ FILES = {
     "prices/2027-01-07.csv": [
         ["security", "price", "haircut_bp"],
         ["A 1", "99.50", "500"], ["A\xa01", "12.25", "2000"], ["A  1", "10.00", "500"], ["A  1", "9.00", "500"]],
+    "prices/2027-01-07-labels.csv": [
+        ["security", "price", "haircut_bp", "issuer", "asset_class", "rating"],
+        ["A 1", "99.50", "500", "Acme", "bond", "A"], ["A\xa01", "12.25", "2000", "", "share", ""]],
 }
 
 

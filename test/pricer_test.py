@@ -15,6 +15,7 @@ from pricer import NoQuote, PriceBook, PriceFileError
 
 DAY = datetime.date(2027, 1, 7)
 HEADER = b"security,price,haircut_bp\n"
+LABELLED = b"security,price,haircut_bp,issuer,asset_class,rating\n"
 
 
 def book_of(files):
@@ -124,11 +125,41 @@ class PricerTest(unittest.TestCase):
         self.assertRaisesRegex(NoQuote, "too many digits", quote, b"A,%s,10\n" % (b"9" * 5000))
         self.assertEqual(quote(b"B,n/a,10\nA,1,10\n"), (1_0000_0000, 10))
 
+    def test_only_a_blank_rating_is_a_label(self):
+        book = book_of({
+            "2027-01-07-a.csv": LABELLED + b'A,1,10, Acme ,"bond",BB\nB,1,10,, ,\n',
+            "2027-01-07-b.csv": HEADER + b"C,1,10\n",
+        })
+        self.assertEqual(book.labels("A"), {"issuer": "Acme", "asset_class": "bond", "rating": "BB"})
+        self.assertEqual([book.labels("B"), book.labels("C")], [{"rating": ""}, {}])
+
+    def test_labels_are_gathered_from_every_row(self):
+        book = book_of({
+            "2027-01-07-a.csv": b"issuer,security,price,haircut_bp\nAcme,A,1,10\n,A,1,10\n",
+            "2027-01-07-b.csv": b"security,rating,price,haircut_bp\nA,BB,1,10\nA,BB,1,10\n",
+            "2027-01-07-c.csv": HEADER + b"A,1,10\n",
+        })
+        self.assertEqual((book.quote("A"), book.labels("A")), ((1_0000_0000, 10), {"issuer": "Acme", "rating": "BB"}))
+
+    def test_two_labels_of_one_kind_spoil_only_their_security(self):
+        for other in [b"ACME,bond,BB", b"Acme,share,BB", b"Acme,bond,B", b"Acme,bond,"]:
+            book = book_of({
+                "2027-01-07-a.csv": LABELLED + b"A,1,10,Acme,bond,BB\n",
+                "2027-01-07-b.csv": LABELLED + b"A,1,10,%s\nB,2,20,%s\n" % (other, other),
+            })
+            self.assertRaisesRegex(NoQuote, "disagree", book.quote, "A")
+            self.assertEqual(book.quote("B"), (2_0000_0000, 20))
+
     def test_a_damaged_file_is_refused(self):
         for contents, message in [
             (b"", "may have been cut off"),
             (b"\n", "needs one column named security"),
             (b"security,price,price,haircut_bp\n", "needs one column named price"),
+            (b"issuer," + LABELLED, "more than one column named issuer"),
+            (b" asset_class," + LABELLED, "more than one column named asset_class"),
+            (b"rating," + LABELLED, "more than one column named rating"),
+            (b'security,price,haircut_bp, "issuer"\n', "the header has a space before a quote"),
+            (LABELLED + b'A,1,10, "Acme",bond,BB\n', "line 2 has a space before a quote"),
             (HEADER + b"A,1,250.00,10\n", "line 2 has a different number of cells"),
             (HEADER + b"A,1\n", "line 2 has a different number of cells"),
             (HEADER + b'A,1,"10\n', "unexpected end of data"),
