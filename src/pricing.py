@@ -4,7 +4,7 @@ from __future__ import annotations
 from datetime import date
 
 import pricer
-from stet import Band, Quote, UnusablePrices
+from stet import Band, Labels, Quote, UnusablePrices
 
 
 def fits_int(number: int) -> bool:
@@ -23,11 +23,12 @@ class PriceBook:
 
         if not fits_int(haircut):
             return Quote.unpriced("the haircut has too many digits")
+        labels = Labels(**self.book.labels(security))
         if not band.low <= haircut <= band.high:
-            return Quote.out_of_band(haircut)
+            return Quote.out_of_band(haircut, labels)
         if not fits_int(price // pricer.CENT):
             return Quote.unpriced("the price has too many digits")
-        return Quote.in_band(price, haircut)
+        return Quote.in_band(price, haircut, labels)
 
 
 def open_book(folder: str, day: date) -> PriceBook:

@@ -10,18 +10,18 @@ fn quote(security: Str, low: Int, high: Int) -> Quote {
 }
 
 test "both ends of a band are inside it" {
-  expect quote("PLAIN", 500, 600) == :in_band(9_951_900_000, 500)
-  expect quote("PLAIN", 400, 500) == :in_band(9_951_900_000, 500)
-  expect quote("PLAIN", 501, 600) == :out_of_band(500)
-  expect quote("PLAIN", 400, 499) == :out_of_band(500)
+  expect quote("PLAIN", 500, 600) == :in_band(9_951_900_000, 500, Labels {})
+  expect quote("PLAIN", 400, 500) == :in_band(9_951_900_000, 500, Labels {})
+  expect quote("PLAIN", 501, 600) == :out_of_band(500, Labels {})
+  expect quote("PLAIN", 400, 499) == :out_of_band(500, Labels {})
 }
 
 test "a haircut is out of its band whatever the price" {
-  expect quote(each("FREE", "NEGATIVE-PRICE", "HUGE-PRICE"), 0, 499) == :out_of_band(500)
+  expect quote(each("FREE", "NEGATIVE-PRICE", "HUGE-PRICE"), 0, 499) == :out_of_band(500, Labels {})
 }
 
 test "a negative haircut is outside the widest band" {
-  expect quote("NEGATIVE-HAIRCUT", 0, 10_000) == :out_of_band(-500)
+  expect quote("NEGATIVE-HAIRCUT", 0, 10_000) == :out_of_band(-500, Labels {})
 }
 
 test "a security that can't be priced comes back with the reason" {
@@ -34,7 +34,13 @@ test "a security that can't be priced comes back with the reason" {
 
 test "the largest price comes back whole" {
   expect quote("LARGEST-PRICE", 0, 500)
-    == :in_band(i128(Int.max_value()) * 1_000_000 + 999_999, 500)
+    == :in_band(i128(Int.max_value()) * 1_000_000 + 999_999, 500, Labels {})
+}
+
+test "what the files say of a security comes back, whether or not its haircut is in the band" {
+  labels = Labels { issuer: "Acme", rating: "" }
+  expect quote("LABELLED", 0, 500) == :in_band(100_000_000, 500, labels)
+  expect quote("LABELLED", 0, 499) == :out_of_band(500, labels)
 }
 
 test "a day with no files fails" {

@@ -4,7 +4,7 @@ must only panic explicitly
 import ./limits { Limits }
 import ./money { Cents, one_cent }
 import ./pledge { Position }
-import ./pricing { PriceBook, Pricing, Quote }
+import ./pricing { Labels, PriceBook, Pricing, Quote }
 import ./schedule { Band, Category, Schedule }
 import ./valuation { Holding }
 
@@ -29,6 +29,13 @@ spec fn is_allowed(haircut: Int, position: Position, bands: Schedule) -> Bool {
   }
 }
 
+// Whether the pledge says all that the price files do about what the security is.
+spec fn is_borne_out(position: Position, labels: Labels) -> Bool {
+  (labels.issuer is none or labels.issuer == position.issuer)
+    and (labels.asset_class is none or labels.asset_class == position.asset_class)
+    and (labels.rating is none or labels.rating == position.rating)
+}
+
 // Whether this is the one right verdict on a position, given the module's answer about it. Only the
 // line's value is rounded, and not the price, which is in millionths of a cent.
 spec fn follows_from(
@@ -40,8 +47,8 @@ spec fn follows_from(
 ) -> Bool {
   match quote {
     :unpriced(why) => verdict is :rejected(:unpriced(given)) and given == why
-    :out_of_band(haircut) => verdict == :rejected(:out_of_band(haircut, band))
-    :in_band(price, haircut) => {
+    :out_of_band(haircut, _) => verdict == :rejected(:out_of_band(haircut, band))
+    :in_band(price, haircut, _) => {
       market_value = price * quantity / 1_000_000
       if not has_limit {
         verdict is :rejected(:no_limit)
@@ -104,6 +111,17 @@ pub fn screen_all(
     }
   }
 
+  // Nothing counts under an issuer, asset class or rating that the day's price files contradict.
+  claim every each in result {
+    if each.verdict is :counted(_) {
+      any Pricing.quote(_, security, _) returned quote {
+        security == each.position.security
+          and quote is :in_band(_, _, labels)
+          and is_borne_out(each.position, labels)
+      }
+    }
+  }
+
   // Nor is a position turned away for a haircut that the schedule does allow.
   claim every each in result {
     if each.verdict is :rejected(:out_of_band(haircut, _)) {
@@ -126,7 +144,7 @@ fn screen(position: Position, bands: Schedule, issuer_limits: Limits, book: Pric
   claim if result is :counted(holding) {
     any Pricing.quote(_, security, _) returned quote {
       security == position.security
-        and quote is :in_band(price, haircut)
+        and quote is :in_band(price, haircut, _)
         and holding.haircut == haircut
         and price >= 1_000_000
         and holding.market_value == price * position.quantity / 1_000_000
@@ -136,7 +154,7 @@ fn screen(position: Position, bands: Schedule, issuer_limits: Limits, book: Pric
   // A position with nothing wrong with it is never rejected.
   claim if bands.has(position.category()) { Pricing.quote called }
   claim every Pricing.quote(_, _, _) returned quote {
-    if quote is :in_band(price, _)
+    if quote is :in_band(price, _, _)
         and price >= 1_000_000
         and price * position.quantity / 1_000_000 <= Int.max_value()
         and issuer_limits.has(position.issuer) {
@@ -147,8 +165,8 @@ fn screen(position: Position, bands: Schedule, issuer_limits: Limits, book: Pric
   band = bands.get(position.category()) else return :rejected(:no_band)
   match book.quote(position.security, band) {
     :unpriced(reason) => :rejected(:unpriced(reason))
-    :out_of_band(haircut) => :rejected(:out_of_band(haircut, band))
-    :in_band(price, haircut) => {
+    :out_of_band(haircut, _) => :rejected(:out_of_band(haircut, band))
+    :in_band(price, haircut, _) => {
       if not issuer_limits.has(position.issuer) { return :rejected(:no_limit) }
       if price < one_cent { return :rejected(:price_under_a_cent) }
       exact = price.checked_mul(position.quantity) else return :rejected(:too_large)

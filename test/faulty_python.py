@@ -35,10 +35,10 @@ class FaultyPython(unittest.TestCase):
 
     def test_a_haircut_that_is_marked_wrongly_stops_the_run(self):
         for answer in [
-            "Quote.in_band(10**8, band.low - 1)",
-            "Quote.in_band(10**8, band.high + 1)",
-            "Quote.out_of_band(band.low)",
-            "Quote.out_of_band(band.high)",
+            "Quote.in_band(10**8, band.low - 1, Labels())",
+            "Quote.in_band(10**8, band.high + 1, Labels())",
+            "Quote.out_of_band(band.low, Labels())",
+            "Quote.out_of_band(band.high, Labels())",
         ]:
             self.assert_stopped(answer, "Ensures at src/pricing.stet")
 
