@@ -1,10 +1,7 @@
 # Notes
 
 ## Open questions
-1. Should a security's issuer, asset class and rating be checked against a file of the desk's? Today
-   the pledge is believed. So an Acme bond that's listed under Treasury uses Treasury's limit, and
-   escapes Acme's. Checking would need those columns in the price files, or a new file.
-2. Should the total's row be set apart from an issuer that's named "Total"? Today that issuer is valued
+1. Should the total's row be set apart from an issuer that's named "Total"? Today that issuer is valued
    rightly, but two rows begin with Total, and the real one is the last and has no limit. A script
    that takes the first gets the wrong amount. A line above the total would change the layout.
 
@@ -20,6 +17,8 @@
 7. Adding a position, or raising a counted position's quantity or price, never lowers an issuer's
    eligible value, short of amounts too large to count.
 8. Nothing is valued from a price file that stops in the middle of a line.
+9. A position is never counted under an issuer, asset class or rating that the day's price files
+   contradict.
 
 ## Other rules
 - A price is a rate, and needn't be whole cents. It counts to eight decimal places, and later digits
@@ -28,18 +27,22 @@
 - An issuer's excess comes from its counted positions with the highest haircuts first, and a position
   may be set aside in part. What remains of each is haircut at its own rate, and the issuer's sum is
   rounded down to a cent, once. The order of the pledge changes no amount.
-- A position is also rejected if the schedule has no band for it, the module can't price it, its
-  issuer has no limit, its price is under a cent, or its market value is too large to count. Only the
-  first reason is given: no band, not priced, out of band, and then the others in that order.
+- A position is rejected for the first of these that applies: the schedule has no band for it, the
+  module can't price it, the price files give it another issuer, asset class or rating (in that
+  order), its haircut is out of band, its issuer has no limit, its price is under a cent, or its
+  market value is too large to count. A price with too many digits to count is only noticed if its
+  haircut is in the band.
 - The module isn't asked about a position that has no band.
-- The module can't price a security that's missing from the day's files, has two different quotes
-  there, or has a price that isn't a plain decimal, a haircut that isn't a whole number, or either
-  with too many digits to count. Another day's prices never stand in. Prices are compared to eight
-  decimal places. A reason shows at most 40 characters of a bad price or haircut.
+- The module can't price a security that's missing from the day's files, has two different quotes,
+  issuers, asset classes or ratings there, or has a price that isn't a plain decimal, a haircut that
+  isn't a whole number, or either with too many digits to count. Another day's prices never stand in.
+  Prices are compared to eight decimal places.
+- A reason shows at most 40 characters of a bad price or haircut, or of a name from the price files.
 - Rejected positions use up none of their issuer's limit.
 - Names match exactly, apart from spaces of any kind around them, such as tabs and no-break spaces.
   So "ACME" doesn't get the limit of "Acme", and a blank rating matches only a blank one.
-- The pledge is believed about each security's issuer, asset class and rating.
+- Columns' names match exactly too, so a price file's column that's headed "Issuer" is ignored.
+- A price file is refused if it has two columns named issuer, asset_class or rating.
 - A security may be pledged on several lines, and each counts. The pledge is refused if they differ
   in issuer, asset class or rating.
 - Nothing is valued if the schedule or the limits name something twice, a row in one of them or in

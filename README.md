@@ -39,6 +39,11 @@ All are UTF-8 CSV with a header, and all amounts are in one currency. Other colu
 | Pledge | `security,issuer,asset_class,rating,quantity` | A whole number of shares or bonds. |
 | Prices | `security,price,haircut_bp` | The price of one share or one bond, not a percentage of par. |
 
+A price file may also have any of the columns `issuer`, `asset_class` and `rating`, which say what a
+security is. A position that differs from them is rejected, and never relabelled. A security whose
+rows differ from each other isn't priced. A blank rating says that it's unrated, while a blank issuer
+or asset class says nothing. **Where the price files say nothing, the pledge is believed.**
+
 A day's price files are all those in the folder that are named `YYYY-MM-DD*.csv`. If one of them
 is neither an ordinary file nor a link to one, such as a named pipe, nothing is valued.
 
@@ -62,6 +67,8 @@ libraries, and don't say that the program never crashes. `stet prove --list-clai
 - Every position in the pledge is either counted or rejected, once. It's rejected just if one of the
   reasons in NOTES.md applies, and then for the first of them, going by Python's answer about that
   security for the day that was named.
+- No position counts under an issuer, asset class or rating that differs from one in that answer.
+  Finding those in the price files is only tested.
 - A counted position's market value is its quantity times the price that came back from Python,
   rounded down to a cent. That price is at least a cent, and the haircut is the one that came with it.
 
@@ -97,9 +104,10 @@ libraries, and don't say that the program never crashes. `stet prove --list-clai
 ## What's only tested
 
 - Reading the command line, and turning a file's text into rows. That includes which rows are invalid.
-- All of the Python code: which files it reads, which securities it can't price, and its cutting of
-  prices to eight places. So is the fact that the folder it's handed is the folder of prices.
-- The wording of each reason, the order of the issuers, and how cells are lined up as a table. In a
+- All of the Python code: which files it reads, which it refuses as cut off or as not ordinary files,
+  what they say that a security is, which securities it can't price, and its cutting of prices to
+  eight places. So is the fact that the folder it's handed is the folder of prices.
+- The wording and shortening of each reason, the order of the issuers, and how cells are lined up as a table. In a
   table that has a name of over 200 bytes, that includes giving each row its line.
 - Which exit code and message each failure gets.
 
@@ -108,3 +116,5 @@ pledges, of up to 100,000 positions. test/compare_pledges.py checks that it neve
 above a larger or an unrounded one. test/padding.py checks that all four kinds of file are read alike,
 whatever spaces are around their cells, and test/growth.py tries large inputs of awkward shapes.
 test/faulty_python.py tries the guard and the sandbox on Python code that misbehaves.
+test/pricer_test.py cuts a price file at every byte, and test/file_kinds.py puts pipes, devices and
+links among the prices.

@@ -203,6 +203,10 @@ fn explain(reason: Reason, position: Position) -> Text {
   match reason {
     :no_band => "the schedule has no band for {position.category().text()}"
     :unpriced(why) => "not priced: {why}"
+    :mislabelled(:issuer(issuer)) => "the price files give its issuer as {issuer}"
+    :mislabelled(:asset_class(class)) => "the price files give its asset class as {class}"
+    :mislabelled(:rating("")) => "the price files give it no rating"
+    :mislabelled(:rating(rating)) => "the price files give its rating as {rating}"
     :out_of_band(haircut, band) =>
       "its haircut of {haircut} bp is outside the band of {band.low} to {band.high} bp"
     :no_limit => "its issuer has no concentration limit"

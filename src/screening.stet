@@ -8,9 +8,13 @@ import ./pricing { Labels, PriceBook, Pricing, Quote }
 import ./schedule { Band, Category, Schedule }
 import ./valuation { Holding }
 
+// What the price files say in place of the pledge's word, shortened for the report.
+pub type Difference = issuer(Text) | asset_class(Text) | rating(Text)
+
 pub type Reason =
   | no_band
   | unpriced(Text)
+  | mislabelled(Difference)
   | out_of_band(haircut: Int, band: Band)
   | no_limit
   | price_under_a_cent
@@ -36,20 +40,38 @@ spec fn is_borne_out(position: Position, labels: Labels) -> Bool {
     and (labels.rating is none or labels.rating == position.rating)
 }
 
+// Whether the position is rejected for the first of its labels that the price files contradict.
+spec fn gives_first_difference(verdict: Verdict, position: Position, labels: Labels) -> Bool {
+  :rejected(:mislabelled(difference)) = verdict else return false
+  match difference {
+    :issuer(shown) => contradicts(labels.issuer, position.issuer, shown)
+    :asset_class(shown) => contradicts(labels.asset_class, position.asset_class, shown)
+      and is_borne_out(position, Labels { issuer: labels.issuer })
+    :rating(shown) => contradicts(labels.rating, position.rating, shown)
+      and is_borne_out(position, Labels { ..labels, rating: none })
+  }
+}
+
+spec fn contradicts(label: Text?, pledged: Str, shown: Str) -> Bool {
+  label is some(given) and given != pledged and shown == shorten(given)
+}
+
 // Whether this is the one right verdict on a position, given the module's answer about it. Only the
 // line's value is rounded, and not the price, which is in millionths of a cent.
 spec fn follows_from(
   verdict: Verdict,
   quote: Quote,
   band: Band,
-  quantity: Int,
+  position: Position,
   has_limit: Bool,
 ) -> Bool {
   match quote {
     :unpriced(why) => verdict is :rejected(:unpriced(given)) and given == why
+    :out_of_band(_, labels) | :in_band(_, _, labels) if not is_borne_out(position, labels) =>
+      gives_first_difference(verdict, position, labels)
     :out_of_band(haircut, _) => verdict == :rejected(:out_of_band(haircut, band))
     :in_band(price, haircut, _) => {
-      market_value = price * quantity / 1_000_000
+      market_value = price * position.quantity / 1_000_000
       if not has_limit {
         verdict is :rejected(:no_limit)
       } else if price < 1_000_000 {
@@ -80,13 +102,7 @@ spec fn is_verdict_on(
     any Pricing.quote(_, security, asked_band) returned quote {
       security == position.security
         and asked_band == band
-        and follows_from(
-          verdict,
-          quote,
-          band,
-          position.quantity,
-          issuer_limits.has(position.issuer),
-        )
+        and follows_from(verdict, quote, band, position, issuer_limits.has(position.issuer))
     }
   } else {
     verdict is :rejected(:no_band)
@@ -154,7 +170,8 @@ fn screen(position: Position, bands: Schedule, issuer_limits: Limits, book: Pric
   // A position with nothing wrong with it is never rejected.
   claim if bands.has(position.category()) { Pricing.quote called }
   claim every Pricing.quote(_, _, _) returned quote {
-    if quote is :in_band(price, _, _)
+    if quote is :in_band(price, _, labels)
+        and is_borne_out(position, labels)
         and price >= 1_000_000
         and price * position.quantity / 1_000_000 <= Int.max_value()
         and issuer_limits.has(position.issuer) {
@@ -165,6 +182,9 @@ fn screen(position: Position, bands: Schedule, issuer_limits: Limits, book: Pric
   band = bands.get(position.category()) else return :rejected(:no_band)
   match book.quote(position.security, band) {
     :unpriced(reason) => :rejected(:unpriced(reason))
+    :out_of_band(_, labels) | :in_band(_, _, labels)
+      if first_difference(position, labels) is some(difference) =>
+        :rejected(:mislabelled(difference))
     :out_of_band(haircut, _) => :rejected(:out_of_band(haircut, band))
     :in_band(price, haircut, _) => {
       if not issuer_limits.has(position.issuer) { return :rejected(:no_limit) }
@@ -174,4 +194,23 @@ fn screen(position: Position, bands: Schedule, issuer_limits: Limits, book: Pric
       :counted(Holding { market_value, haircut })
     }
   }
+}
+
+fn first_difference(position: Position, labels: Labels) -> Difference? {
+  if labels.issuer is some(issuer) and issuer != position.issuer {
+    :issuer(shorten(issuer))
+  } else if labels.asset_class is some(asset_class) and asset_class != position.asset_class {
+    :asset_class(shorten(asset_class))
+  } else if labels.rating is some(rating) and rating != position.rating {
+    :rating(shorten(rating))
+  } else {
+    none
+  }
+}
+
+// A reason is kept and printed for every lot, so it shows only the start of a long name.
+// python/pricer.py shortens a bad price in the same way.
+fn shorten(name: Str) -> Text {
+  start = name.first_chars(40)
+  if start.size < name.size { "{start}..." } else { start }
 }

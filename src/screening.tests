@@ -61,3 +61,23 @@ test "a haircut outside its band is the reason, whatever else is wrong" {
   expect verdict(Position { ..bond, security: "FREE", issuer: "Bolt", rating: "B" })
     is :rejected(:out_of_band(500, _))
 }
+
+test "a difference from the price files is the reason, ahead of the band and the limit" {
+  labelled = Position { ..bond, security: "LABELLED", rating: each("A", "B") }
+  expect verdict(labelled) == :rejected(:mislabelled(:rating("")))
+  expect verdict(Position { ..labelled, issuer: "ACME" })
+    == :rejected(:mislabelled(:issuer("Acme")))
+}
+
+test "a position that isn't priced is rejected for that, whatever its labels" {
+  expect verdict(Position { ..bond, security: "HUGE-LABELLED" })
+    == :rejected(:unpriced("the price has too many digits"))
+}
+
+test "a name is compared whole, and shown to 40 characters" {
+  start = each("x", "é", "😀").repeat(40)
+  position = Position { ..bond, issuer: "{start}a" }
+  expect first_difference(position, Labels { issuer: "{start}a" }) is none
+  expect first_difference(position, Labels { issuer: "{start}b" }) == some(:issuer("{start}..."))
+  expect first_difference(position, Labels { issuer: start }) == some(:issuer(start))
+}

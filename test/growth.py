@@ -11,7 +11,7 @@ from collections import namedtuple
 from model import write_csv
 
 Lot = namedtuple("Lot", "security issuer asset_class rating quantity", defaults=["A", "Acme", "share", "", 1])
-Quote = namedtuple("Quote", "security price haircut", defaults=["A", 2, 0])
+Quote = namedtuple("Quote", "security price haircut issuer asset_class rating", defaults=["A", 2, 0, "", "", ""])
 
 
 def report_on(lots, quotes, issuers=("Acme",)):
@@ -19,7 +19,7 @@ def report_on(lots, quotes, issuers=("Acme",)):
     write_csv("schedule.csv", "asset_class,rating,min_bp,max_bp", [("share", "", 0, 0)])
     write_csv("limits.csv", "issuer,limit", ((issuer, 10**9) for issuer in issuers))
     write_csv("pledge.csv", "security,issuer,asset_class,rating,quantity", lots)
-    write_csv("prices/2027-01-07.csv", "security,price,haircut_bp", quotes)
+    write_csv("prices/2027-01-07.csv", "security,price,haircut_bp,issuer,asset_class,rating", quotes)
 
     arguments = "--date 2027-01-07 --prices prices --schedule schedule.csv --limits limits.csv pledge.csv"
     return subprocess.check_output([os.environ["PROGRAM"], *arguments.split()], text=True, timeout=60)
@@ -48,6 +48,9 @@ class Growth(unittest.TestCase):
             "counted issuer": lambda text: report_on([Lot(issuer=text)] + counted, [Quote()] + quotes, [text] + names),
             "price": lambda text: report_on(rejected, [Quote("B", price=text)]),
             "haircut": lambda text: report_on(rejected, [Quote("B", haircut=text)]),
+            "quoted issuer": lambda text: report_on(rejected, [Quote("B", issuer=text)]),
+            "quoted asset class": lambda text: report_on(rejected, [Quote("B", asset_class=text)]),
+            "quoted rating": lambda text: report_on(rejected, [Quote("B", rating=text)]),
         }.items():
             with self.subTest(place):
                 self.assertLessEqual(len(report_with("X" * 2000)) - len(report_with("X" * 1000)), 1000)
