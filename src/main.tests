@@ -254,6 +254,28 @@ test "a price file with two columns of ratings is refused" with scenarios {
   })
 }
 
+test "an issuer or a rejection with a name of over 200 bytes still has its line" with scenarios {
+  long = "N".repeat(201)
+  limits_file = "issuer,limit\n{long},1000.00\nAcme,50000.00\n"
+  (counted, gone) = ("LONG,{long},equity,,10", "GONE,{long},equity,,5")
+  expect_report(
+    "long-name",
+    [counted, "ACME,Acme,equity,,100", gone, "LOST,Acme,equity,,7"],
+    """
+      Issuer      Limit  Market value  Excess  Haircut  Eligible
+      {long}  1,000.00  200.00  0.00  40.00  160.00
+      Acme    50,000.00      3,000.00    0.00   600.00  2,400.00
+      Total                  3,200.00    0.00   640.00  2,560.00
+
+      Rejected: 2 of 4 positions
+      Security  Issuer  Quantity  Reason
+      GONE  {long}  5  not priced: it isn't in the price files for 2027-01-07
+      LOST      Acme           7  not priced: it isn't in the price files for 2027-01-07
+      """,
+    files: [("limits", limits_file)],
+  )
+}
+
 test "a no-break space doesn't give an issuer a second limit" with scenarios {
   with_sample(() => {
     write_file("limits", "issuer,limit\nAcme,1\nAcme\u{a0},2\n")
