@@ -19,6 +19,8 @@
 8. Nothing is valued from a price file that stops in the middle of a line.
 9. A position is never counted under an issuer, asset class or rating that the day's price files
    contradict.
+10. Every issuer with a counted position, and every rejected position, has its own line in the report,
+    however long its name is.
 
 ## Other rules
 - A price is a rate, and needn't be whole cents. It counts to eight decimal places, and later digits

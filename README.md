@@ -89,6 +89,8 @@ libraries, and don't say that the program never crashes. `stet prove --list-clai
   amount is written to the cent, in the cell below its own heading.
 - Every rejected position has one row, in the pledge's order, and no other position has any. The
   count above them is right.
+- Each of those rows is laid out once and in order, however long its names are. That takes it on
+  trust that Stet's `unicode.format_table` gives one line for each row, which is only tested.
 - A valuation exits with 0 only once that report has been printed. A pledge is refused only if a file
   can't be read or is refused, Python can't load the day's prices, or the total is too large.
 
@@ -107,8 +109,8 @@ libraries, and don't say that the program never crashes. `stet prove --list-clai
 - All of the Python code: which files it reads, which it refuses as cut off or as not ordinary files,
   what they say that a security is, which securities it can't price, and its cutting of prices to
   eight places. So is the fact that the folder it's handed is the folder of prices.
-- The wording and shortening of each reason, the order of the issuers, and how cells are lined up as a table. In a
-  table that has a name of over 200 bytes, that includes giving each row its line.
+- The wording and shortening of each reason, the order of the issuers, and how cells are lined up as a
+  table.
 - Which exit code and message each failure gets.
 
 test/model.py compares the built program's amounts, reasons and order with a plain model's on random

@@ -171,10 +171,33 @@ fn rejection_table(positions: [Screened]) -> Text {
   summary + lay_out(rows, [:left, :left, :right, :left])
 }
 
+spec fn has_short_names(row: [Text]) -> Bool { row.first_items(2).all(name => name.size <= 200) }
+
+// A row with short names has its own line of `aligned`, which is the table of all such rows. Any
+// other row is a table by itself.
+spec fn line_of(rows: [List<Text>], at: Int, aligned: Str, alignments: [unicode.Align]) -> [u8] {
+  if has_short_names(rows[at]) {
+    earlier = rows[..at].count(row => has_short_names(row))
+    (aligned.lines().get(earlier) else "").bytes + "\n"
+  } else {
+    unicode.format_table([rows[at]], alignments).bytes
+  }
+}
+
 // Gives each row a line. One that has too long a name isn't lined up with the others.
 fn lay_out(rows: [List<Text>], alignments: [unicode.Align]) -> Text {
-  claim if rows.all(row => row.first_items(2).all(name => name.size <= 200)) {
+  claim if rows.all(row => has_short_names(row)) {
     any unicode.format_table(same_rows, _) returned table { same_rows == rows and result == table }
+  }
+
+  // However long a name is, no row is left out, repeated or moved, and nothing is added.
+  claim if not rows.all(row => has_short_names(row)) {
+    any unicode.format_table(short_rows, _) returned aligned {
+      short_rows == rows.filter(row => has_short_names(row))
+        and short_rows.size <= aligned.lines().size
+        and result
+          == range_list(0, rows.size).flat_map(at => line_of(rows, at, aligned, alignments))
+    }
   }
 
   if rows.all(row => can_align(row)) { return unicode.format_table(rows, alignments) }
@@ -182,7 +205,10 @@ fn lay_out(rows: [List<Text>], alignments: [unicode.Align]) -> Text {
   aligned = unicode.format_table(rows.filter(row => can_align(row)), alignments)
   lines = aligned.lines()
   var text = "", next = 0
-  for row in rows {
+  for at, row in rows {
+    invariant next == rows[..at].count(each => has_short_names(each)) and next <= lines.size
+    invariant text == range_list(0, at).flat_map(each => line_of(rows, each, aligned, alignments))
+
     if can_align(row) {
       text.add("{lines[next]}\n")
       next += 1
