@@ -1,10 +1,5 @@
 # Notes
 
-## Open questions
-1. Should the total's row be set apart from an issuer that's named "Total"? Today that issuer is valued
-   rightly, but two rows begin with Total, and the real one is the last and has no limit. A script
-   that takes the first gets the wrong amount. A line above the total would change the layout.
-
 ## Rules that must always hold
 1. A position whose haircut is outside its schedule band is rejected and never counted, whatever its
    price.

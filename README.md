@@ -25,6 +25,9 @@ It prints:
     BOLT-2035  Bolt          50  the schedule has no band for corporate rated BB
     COBALT     Cobalt       500  its issuer has no concentration limit
 
+The real total is the first table's last row, and has no limit. An issuer that's named "Total" has an
+ordinary row above it.
+
 It exits with 0 once the report is printed, even if positions were rejected. It exits with 2 if an
 option or a file can't be used, and with 3 if the report couldn't be written.
 
