@@ -16,6 +16,10 @@
    contradict.
 10. Every issuer with a counted position, and every rejected position, has its own line in the report,
     however long its name is.
+11. After all the listed returns, what's left still covers what's owed, and not one more counted unit
+    could go.
+12. Each listed top-up covers what's owed by itself, and one unit fewer wouldn't.
+13. `--owed` only adds a part to the end of the report. All that's above it is the same without it.
 
 ## Other rules
 - A price is a rate, and needn't be whole cents. It counts to eight decimal places, and later digits
@@ -54,3 +58,13 @@
 - Issuers are listed in the order that the pledge first names them. One with no counted position
   appears only among the rejections.
 - A row of the report with a name of over 200 bytes is printed whole, but isn't lined up with the rest.
+- The amount after `--owed` is written like a limit, and may be zero. A pledge covers it if its
+  eligible total, valued afresh with every limit and rounding, is at least that much.
+- With a surplus, even of 0.00, the counted lines are taken by haircut, highest first, and equal ones in
+  the pledge's order. Each returns the most whole units that leave the pledge covering, with the earlier
+  returns gone. Lots of one security are separate lines.
+- With a shortfall nothing is returned, not even excess. Each security that has a counted line is listed
+  once, in the order of its first counted line, with the fewest whole units that would cover as one new
+  line. It's left out if no number would, or if the total market value would be too large to count.
+- A rejected position is never returned or called for, even when nothing is owed.
+- A shortfall exits with 1 only once the whole report is printed. If that can't be written, it's 3.
