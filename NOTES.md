@@ -42,7 +42,6 @@
 - Rejected positions use up none of their issuer's limit.
 - Names match exactly, apart from spaces of any kind around them, such as tabs and no-break spaces.
   So "ACME" doesn't get the limit of "Acme", and a blank rating matches only a blank one.
-- Columns' names match exactly too, so a price file's column that's headed "Issuer" is ignored.
 - A price file is refused if it has two columns named issuer, asset_class or rating.
 - A security may be pledged on several lines, and each counts. The pledge is refused if they differ
   in issuer, asset class or rating.

@@ -47,6 +47,10 @@ security is. A position that differs from them is rejected, and never relabelled
 rows differ from each other isn't priced. A blank rating says that it's unrated, while a blank issuer
 or asset class says nothing. **Where the price files say nothing, the pledge is believed.**
 
+**Columns' names have to match exactly.** A price file's column that's headed "Issuer" is ignored
+without a warning, so the pledge is believed about the issuer. The same goes for "Rating" or
+"Asset class". Check the headers of each feed.
+
 A day's price files are all those in the folder that are named `YYYY-MM-DD*.csv`. If one of them
 is neither an ordinary file nor a link to one, such as a named pipe, nothing is valued.
 

@@ -133,6 +133,10 @@ class PricerTest(unittest.TestCase):
         self.assertEqual(book.labels("A"), {"issuer": "Acme", "asset_class": "bond", "rating": "BB"})
         self.assertEqual([book.labels("B"), book.labels("C")], [{"rating": ""}, {}])
 
+    def test_a_column_whose_name_differs_in_case_says_nothing(self):
+        book = book_of({"2027-01-07.csv": b"security,price,haircut_bp,Issuer,Asset class,Rating\nA,1,10,Acme,bond,BB\n"})
+        self.assertEqual((book.quote("A"), book.labels("A")), ((1_0000_0000, 10), {}))
+
     def test_labels_are_gathered_from_every_row(self):
         book = book_of({
             "2027-01-07-a.csv": b"issuer,security,price,haircut_bp\nAcme,A,1,10\n,A,1,10\n",
