@@ -17,18 +17,18 @@ pub data Exposure { limit: Cents, valuation: Valuation }
 pub data Assessment { issuers: Map<Text, Exposure>, total: Valuation }
 
 fn holding_of(screened: Screened) -> Holding? {
-  if screened.verdict is :counted(holding) { holding } else { none }
+  if screened.verdict is :counted(holding, _) { holding } else { none }
 }
 
 spec fn counted_for(issuer: Text, positions: [Screened]) -> [Holding] {
   positions.filter(each => each.position.issuer == issuer).filter_map(each => match each.verdict {
-    :counted(holding) => some(holding)
+    :counted(holding, _) => some(holding)
     :rejected(_) => none
   })
 }
 
 spec fn value_counted(screened: Screened) -> Int {
-  if screened.verdict is :counted(holding) { holding.market_value } else { 0 }
+  if screened.verdict is :counted(holding, _) { holding.market_value } else { 0 }
 }
 
 spec fn is_total_of(total: Valuation, exposures: [Exposure]) -> Bool {
@@ -44,7 +44,7 @@ spec fn adds_up(amounts: Valuation) -> Bool {
 
 pub fn assess(positions: [Screened], issuer_limits: Limits) -> Assessment {
   require every each in positions {
-    if each.verdict is :counted(_) { issuer_limits.has(each.position.issuer) }
+    if each.verdict is :counted(_, _) { issuer_limits.has(each.position.issuer) }
   }
 
   // Each issuer is valued on all of its counted positions and no others, against its own limit.

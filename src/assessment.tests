@@ -7,7 +7,7 @@ fn screened(issuer: Str, take verdict: Verdict) -> Screened {
 }
 
 fn counted(issuer: Str, market_value: Cents) -> Screened {
-  screened(issuer, :counted(Holding { market_value, haircut: 1000 }))
+  screened(issuer, :counted(Holding { market_value, haircut: 1000 }, market_value * money.one_cent))
 }
 
 fn rejected(issuer: Str) -> Screened { screened(issuer, :rejected(:no_band)) }

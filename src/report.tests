@@ -17,7 +17,7 @@ fn report_of(positions: [Screened]) -> Text {
 test "each amount is in its own column, and each rejection has a line" {
   counted = Screened {
     position: bond,
-    verdict: :counted(Holding { market_value: 150_000, haircut: 1000 }),
+    verdict: :counted(Holding { market_value: 150_000, haircut: 1000 }, 125 * money.one_cent),
   }
 
   rejected = Screened { position: bond, verdict: :rejected(:no_band) }

@@ -2,7 +2,7 @@
 must only panic explicitly
 
 import ./limits { Limits }
-import ./money { Cents, one_cent }
+import ./money { Cents, Price, one_cent }
 import ./pledge { Position }
 import ./pricing { Labels, PriceBook, Pricing, Quote }
 import ./schedule { Band, Category, Schedule }
@@ -20,7 +20,7 @@ pub type Reason =
   | price_under_a_cent
   | too_large
 
-pub type Verdict = counted(Holding) | rejected(Reason)
+pub type Verdict = counted(holding: Holding, price: Price) | rejected(Reason)
 
 pub data Screened { position: Position, verdict: Verdict }
 
@@ -79,7 +79,8 @@ spec fn follows_from(
       } else if market_value > Int.max_value() {
         verdict is :rejected(:too_large)
       } else {
-        verdict is :counted(holding)
+        verdict is :counted(holding, counted_price)
+          and counted_price == price
           and holding.market_value == market_value
           and holding.haircut == haircut
       }
@@ -122,14 +123,14 @@ pub fn screen_all(
 
   // Nothing counts with a haircut that the schedule doesn't allow, or with no limit to hold it to.
   claim every each in result {
-    if each.verdict is :counted(holding) {
+    if each.verdict is :counted(holding, _) {
       is_allowed(holding.haircut, each.position, bands) and issuer_limits.has(each.position.issuer)
     }
   }
 
   // Nothing counts under an issuer, asset class or rating that the day's price files contradict.
   claim every each in result {
-    if each.verdict is :counted(_) {
+    if each.verdict is :counted(_, _) {
       any Pricing.quote(_, security, _) returned quote {
         security == each.position.security
           and quote is :in_band(_, _, labels)
@@ -157,10 +158,11 @@ pub fn screen_all(
 
 fn screen(position: Position, bands: Schedule, issuer_limits: Limits, book: PriceBook) -> Verdict {
   // What's counted is what the module answered for this security. Only the line's value is rounded.
-  claim if result is :counted(holding) {
+  claim if result is :counted(holding, counted_price) {
     any Pricing.quote(_, security, _) returned quote {
       security == position.security
         and quote is :in_band(price, haircut, _)
+        and counted_price == price
         and holding.haircut == haircut
         and price >= 1_000_000
         and holding.market_value == price * position.quantity / 1_000_000
@@ -175,7 +177,7 @@ fn screen(position: Position, bands: Schedule, issuer_limits: Limits, book: Pric
         and price >= 1_000_000
         and price * position.quantity / 1_000_000 <= Int.max_value()
         and issuer_limits.has(position.issuer) {
-      result is :counted(_)
+      result is :counted(_, _)
     }
   }
 
@@ -191,7 +193,7 @@ fn screen(position: Position, bands: Schedule, issuer_limits: Limits, book: Pric
       if price < one_cent { return :rejected(:price_under_a_cent) }
       exact = price.checked_mul(position.quantity) else return :rejected(:too_large)
       market_value = Cents.of(exact / one_cent) else return :rejected(:too_large)
-      :counted(Holding { market_value, haircut })
+      :counted(Holding { market_value, haircut }, price)
     }
   }
 }

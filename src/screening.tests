@@ -24,9 +24,9 @@ fn verdict(position: Position) -> Verdict {
 }
 
 test "a position counts at its quantity times its price, rounded down to a cent" {
-  expect verdict(bond) == :counted(Holding { market_value: 99_519, haircut: 500 })
+  expect verdict(bond) == :counted(Holding { market_value: 99_519, haircut: 500 }, 99_5190_0000)
   expect verdict(Position { ..bond, quantity: 1 })
-    == :counted(Holding { market_value: 9951, haircut: 500 })
+    == :counted(Holding { market_value: 9951, haircut: 500 }, 99_5190_0000)
 }
 
 test "the band is the one for the position's own class and rating" {
@@ -42,7 +42,7 @@ test "an issuer that isn't in the limits is rejected, however it's spelled" {
 
 test "a position needs a price of at least a cent" {
   expect verdict(Position { ..bond, security: "ONE-CENT" })
-    == :counted(Holding { market_value: 10, haircut: 500 })
+    == :counted(Holding { market_value: 10, haircut: 500 }, one_cent)
   expect verdict(Position { ..bond, security: each("ALMOST-A-CENT", "FREE", "NEGATIVE-PRICE") })
     == :rejected(:price_under_a_cent)
   expect verdict(Position { ..bond, security: "UNKNOWN" }) is :rejected(:unpriced(_))
@@ -52,7 +52,9 @@ test "a market value that can't be held is rejected" {
   expect verdict(Position { ..bond, quantity: Int.max_value() }) == :rejected(:too_large)
 
   largest = Position { ..bond, security: "LARGEST-PRICE", quantity: 1 }
-  expect verdict(largest) == :counted(Holding { market_value: Int.max_value(), haircut: 500 })
+  price: Price = 92_233_720_368_547_758_0799_9999
+  expect verdict(largest)
+    == :counted(Holding { market_value: Int.max_value(), haircut: 500 }, price)
   expect verdict(Position { ..largest, quantity: each(2, Int.max_value()) })
     == :rejected(:too_large)
 }
