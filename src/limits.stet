@@ -5,7 +5,7 @@ import ./records { InvalidFile, Name }
 
 pub type Limits = Map<Text, Cents>
 
-type Limit = Amount where it >= 0, "can't be negative"
+pub type Limit = Amount where it >= 0, "can't be negative"
 
 data Row { issuer: Name, limit: Limit }
 

@@ -1,4 +1,4 @@
-// haircut-check --date DATE --prices DIR --schedule FILE --limits FILE PLEDGE
+// haircut-check --date DATE --prices DIR --schedule FILE --limits FILE [--owed AMOUNT] PLEDGE
 //
 // Prints what a pledge is worth after concentration limits and haircuts, and what was rejected.
 import cli
@@ -7,7 +7,9 @@ import grants
 import io
 import system
 import ./assessment
+import ./cover
 import ./limits
+import ./owed { Owed }
 import ./pledge
 import ./pricing { Pricing }
 import ./records { InvalidFile }
@@ -24,6 +26,7 @@ data Options {
   prices: cli.File,    // the folder of daily price files
   schedule: cli.File,  // the haircut bands, by asset class and rating
   limits: cli.File,    // the concentration limits, by issuer
+  owed: Owed?,         // the cash that's owed, to compare with the eligible total
 }
 
 // The folder has to stay an option. Granting an operand would let Python read every file that the
@@ -32,9 +35,11 @@ Options is cli.Cli {
   pledge as "PLEDGE",
   prices as "--prices DIR",
   schedule as "--schedule FILE",
-  limits as "--limits FILE"
+  limits as "--limits FILE",
+  owed as "--owed AMOUNT"
 }
 
+type Outcome { text: Text, is_short: Bool }
 type Failure { message: Text }
 
 fn load<T: Owned>(file: cli.File, parse: fn(Str) -> T fails InvalidFile) -> T {
@@ -46,7 +51,7 @@ spec fn was_read(file: cli.File, text: Str) -> Bool {
   any io.read_text(path, _) returned contents { path == file.path() and contents == text }
 }
 
-fn run(options: Options) -> Text {
+fn run(options: Options) -> Outcome {
   // Each step gets what the earlier ones made from the files that were named, with nothing changed.
   claim before screening.screen_all(positions: used) {
     any pledge.parse(text) returned parsed { was_read(options.pledge, text) and parsed == used }
@@ -76,8 +81,26 @@ fn run(options: Options) -> Text {
     }
   }
 
-  claim if succeeds {
-    any report.render returned text { text == result }
+  claim before cover.compare(cents, assessed) {
+    options.owed?.cents == cents
+      and any assessment.assess(_, _) returned answer { identical(answer, assessed) }
+  }
+
+  claim before report.render_cover(cents, compared) {
+    any cover.compare(same_cents, _) returned answer { same_cents == cents and answer == compared }
+  }
+
+  claim if succeeds and options.owed is none {
+    not result.is_short and any report.render returned text { text == result.text }
+  }
+
+  // What's owed only adds a part at the end.
+  claim if succeeds and options.owed is not none {
+    any report.render returned text {
+      any report.render_cover(_, compared) returned ending {
+        result.text == text + ending and result.is_short == (compared is :shortfall(_))
+      }
+    }
   }
 
   // A pledge is refused only if one of the steps failed.
@@ -110,13 +133,19 @@ fn run(options: Options) -> Text {
     fail Failure { message: "the pledge's market value is too large to count" }
   }
 
-  report.render(options.date, assessed, screened)
+  text = report.render(options.date, assessed, screened)
+  cents = options.owed?.cents else return Outcome { text, is_short: false }
+  compared = cover.compare(cents, assessed)
+  Outcome { text: text + report.render_cover(cents, compared), is_short: compared is :shortfall(_) }
 }
 
 fn main() -> u8 {
-  // It exits with 0 only once it has printed the report for these options, and prints no other.
-  claim if result == 0 {
-    any run returned text { io.printed() == text.bytes }
+  // It exits with 0 or 1 only once it has printed the report for these options, and prints no
+  // other.
+  claim if result <= 1 {
+    any run returned outcome {
+      io.printed() == outcome.text.bytes and (result == 1) == outcome.is_short
+    }
   }
 
   claim before run(options) {
@@ -124,22 +153,22 @@ fn main() -> u8 {
   }
 
   claim before io.write_stdout(output) {
-    any run returned text { output == text.bytes }
+    any run returned outcome { output == outcome.text.bytes }
   }
 
   claim never uses Stdout except [io.write_stdout, cli.read, cli.report]
 
   // It has no reason of its own to exit with anything else.
-  claim result == 0 or cli.read failed _ or run failed _ or io.write_stdout failed _
+  claim result <= 1 or cli.read failed _ or run failed _ or io.write_stdout failed _
 
   options = cli.read<Options>(program) catch e { return cli.report(e) }
-  text = run(options) catch e {
+  outcome = run(options) catch e {
     return io.report(2, system.unquoted_line("{program}: {e.message}"))
   }
 
-  io.write_stdout(text) catch e {
+  io.write_stdout(outcome.text) catch e {
     return io.report(3, system.unquoted_line("{program}: the report is incomplete: {e.unquoted()}"))
   }
 
-  0
+  if outcome.is_short { 1 } else { 0 }
 }

@@ -22,10 +22,11 @@ fn check(
   pledge_file: Str = "pledge",
   day: Str = "2027-01-07",
   prices: Str = "prices",
+  owed: Str? = none,
 ) -> CommandResult {
-  run_command(
-    "--date {day} --prices testdata/{prices} --schedule schedule --limits limits {pledge_file}"
-  )
+  files = "--prices testdata/{prices} --schedule schedule --limits limits {pledge_file}"
+  option = if owed is some(amount) { "--owed {amount} " } else { "" }
+  run_command("--date {day} {option}{files}")
 }
 
 // Expects this report, below its title, for a pledge that's valued by a folder in testdata/.
@@ -349,5 +350,46 @@ test "a pledge that's too large to count isn't valued" with scenarios {
     lot = "ACME,Acme,equity,,1000000000000000\n"
     write_file("pledge", "security,issuer,asset_class,rating,quantity\n{lot}{lot}")
     expect check() == refusal("the pledge's market value is too large to count")
+  })
+}
+
+// Expects the report that's printed without --owed, and then a blank line and this part.
+fn expect_cover(rows: [Str], owed: Str, exit_code: u8, part: Str, prices: Str = "prices") {
+  with_sample(() => {
+    write_pledge(rows)
+    report_alone = check(prices: prices)
+    expect report_alone.exit_code == 0
+    expect check(prices: prices, owed: owed)
+      == CommandResult { exit_code, stdout: "{report_alone.stdout}\n{part}\n" }
+  })
+}
+
+// Its eligible total is 2,903,904.59, and BOLT-2029 is rejected.
+const mixed_pledge: List<Text> = [
+  "T-2031,Treasury,government,AAA,2000", "ACME-2030,Acme,corporate,A,1200",
+  "ACME,Acme,equity,,6000", "BOLT-2029,Bolt,corporate,BBB,100", "BOLT,Bolt,equity,,333",
+]
+
+test "an eligible total of just what's owed is a surplus" with scenarios {
+  expect_cover(mixed_pledge, "2903904.59", 0, """
+    Owed: 2,903,904.59
+    Surplus: 0.00
+    """)
+}
+
+test "a shortfall of a cent exits with 1" with scenarios {
+  expect_cover(mixed_pledge, "2903904.60", 1, """
+    Owed: 2,903,904.60
+    Shortfall: 0.01
+    """)
+}
+
+test "a bad amount is refused by the option's name" with scenarios {
+  with_sample(() => {
+    for amount in ["1000.005", "-0.01", "much"] {
+      expect check(owed: amount) == refusal(
+        "--owed must be zero or more, with at most 2 decimal places, such as 1250.00 (see --help)"
+      )
+    }
   })
 }

@@ -3,7 +3,8 @@
 import time
 import unicode
 import ./assessment { Assessment }
-import ./money
+import ./cover { Cover }
+import ./money { Cents }
 import ./pledge { Position }
 import ./screening { Reason, Screened }
 import ./valuation { Valuation }
@@ -169,6 +170,16 @@ fn rejection_table(positions: [Screened]) -> Text {
     "Rejected: {count.with_commas()} of {positions.size.with_noun("position", "positions")}\n"
   if count == 0 { return summary }
   summary + lay_out(rows, [:left, :left, :right, :left])
+}
+
+// The part that follows the report when an amount is owed. It begins with a blank line.
+pub fn render_cover(owed: Cents, compared: Cover) -> Text {
+  outcome = match compared {
+    :surplus(amount) => "Surplus: {money.format(amount)}\n"
+    :shortfall(amount) => "Shortfall: {money.format(amount)}\n"
+  }
+
+  "\nOwed: {money.format(owed)}\n{outcome}"
 }
 
 spec fn has_short_names(row: [Text]) -> Bool { row.first_items(2).all(name => name.size <= 200) }
