@@ -1,10 +1,18 @@
-// Compares the eligible total with the cash that's owed.
+// Compares the eligible total with the cash that's owed, and says what to do about the difference.
 import ./assessment { Assessment }
+import ./lot
 import ./money { Cents }
+import ./screening { Screened }
+import ./top_ups { TopUp }
 
-pub type Cover = surplus(amount: Cents) | shortfall(amount: Cents)
+pub type Cover = surplus(amount: Cents) | shortfall(amount: Cents, top_ups: List<TopUp>)
 
-pub fn compare(owed: Cents, assessed: Assessment) -> Cover {
+pub fn compare(owed: Cents, assessed: Assessment, positions: [Screened]) -> Cover {
   eligible = assessed.total.eligible
-  if eligible >= owed { :surplus(eligible - owed) } else { :shortfall(owed - eligible) }
+  lots = lot.counted_lots(positions)
+  if eligible >= owed {
+    :surplus(eligible - owed)
+  } else {
+    :shortfall(owed - eligible, top_ups.find(lots, assessed, owed))
+  }
 }

@@ -81,13 +81,16 @@ fn run(options: Options) -> Outcome {
     }
   }
 
-  claim before cover.compare(cents, assessed) {
-    options.owed?.cents == cents
-      and any assessment.assess(_, _) returned answer { identical(answer, assessed) }
+  claim before cover.compare(cents, assessed, positions) {
+    options.owed?.cents == cents and any assessment.assess(same_positions, _) returned answer {
+      same_positions == positions and identical(answer, assessed)
+    }
   }
 
   claim before report.render_cover(cents, compared) {
-    any cover.compare(same_cents, _) returned answer { same_cents == cents and answer == compared }
+    any cover.compare(same_cents, _, _) returned answer {
+      same_cents == cents and answer == compared
+    }
   }
 
   claim if succeeds and options.owed is none {
@@ -98,7 +101,7 @@ fn run(options: Options) -> Outcome {
   claim if succeeds and options.owed is not none {
     any report.render returned text {
       any report.render_cover(_, compared) returned ending {
-        result.text == text + ending and result.is_short == (compared is :shortfall(_))
+        result.text == text + ending and result.is_short == (compared is :shortfall(_, _))
       }
     }
   }
@@ -135,8 +138,11 @@ fn run(options: Options) -> Outcome {
 
   text = report.render(options.date, assessed, screened)
   cents = options.owed?.cents else return Outcome { text, is_short: false }
-  compared = cover.compare(cents, assessed)
-  Outcome { text: text + report.render_cover(cents, compared), is_short: compared is :shortfall(_) }
+  compared = cover.compare(cents, assessed, screened)
+  Outcome {
+    text: text + report.render_cover(cents, compared),
+    is_short: compared is :shortfall(_, _),
+  }
 }
 
 fn main() -> u8 {

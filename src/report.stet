@@ -7,6 +7,7 @@ import ./cover { Cover }
 import ./money { Cents }
 import ./pledge { Position }
 import ./screening { Reason, Screened }
+import ./top_ups { TopUp }
 import ./valuation { Valuation }
 
 const issuer_headings: List<Text> = [
@@ -14,6 +15,7 @@ const issuer_headings: List<Text> = [
 ]
 
 const rejection_headings: List<Text> = ["Security", "Issuer", "Quantity", "Reason"]
+const top_up_headings: List<Text> = ["Security", "Issuer", "Add"]
 
 // Other rows aren't padded to fit a longer name, or a small pledge could make a huge report.
 const max_aligned_bytes = 200
@@ -176,10 +178,20 @@ fn rejection_table(positions: [Screened]) -> Text {
 pub fn render_cover(owed: Cents, compared: Cover) -> Text {
   outcome = match compared {
     :surplus(amount) => "Surplus: {money.format(amount)}\n"
-    :shortfall(amount) => "Shortfall: {money.format(amount)}\n"
+    :shortfall(amount, cures) => "Shortfall: {money.format(amount)}\n\n{top_up_table(cures)}"
   }
 
   "\nOwed: {money.format(owed)}\n{outcome}"
+}
+
+fn top_up_table(cures: [TopUp]) -> Text {
+  if cures.is_empty() { return "No pledged security would cover it alone.\n" }
+  rows = [top_up_headings] + cures.map(top_up_row)
+  "Any one of these would cover it:\n{lay_out(rows, [:left, :left, :right])}"
+}
+
+fn top_up_row(cure: TopUp) -> List<Text> {
+  [cure.lot.security, cure.lot.issuer, cure.units.with_commas()]
 }
 
 spec fn has_short_names(row: [Text]) -> Bool { row.first_items(2).all(name => name.size <= 200) }

@@ -1,0 +1,46 @@
+import ./limits { Limits }
+import ./money { one_cent }
+import ./pledges { Few }
+
+fn units_to_add(lots: [Lot], issuer_limits: Limits, owed: Cents) -> List<(Text, Int)> {
+  find(lots, pledges.assess(lots, issuer_limits), owed).map(each => (each.lot.security, each.units))
+}
+
+test "each top-up is the first number of units that covers" (
+  drawn: List<(Few, Few)>,
+  drawn_limits: [u8; 3],
+  extra_owed: Few,
+) {
+  (lots, issuer_limits) =
+    (pledges.lots_from(drawn.first_items(8)), pledges.limits_from(drawn_limits))
+  owed = pledges.eligible(lots, issuer_limits) + 1 + extra_owed * extra_owed
+  var expected = List<(Text, Int)>()
+  for security, own in lots.group_by(each => each.security) {
+    // A unit is worth at least a cent, so the last of these fills any limit.
+    for quantity in 1..=255 {
+      if pledges.eligible(lots + [Lot { ..own[0], quantity }], issuer_limits) >= owed {
+        expected.push((security, quantity))
+        break
+      }
+    }
+  }
+
+  expect units_to_add(lots, issuer_limits, owed) == expected
+}
+
+test "a security is left out if the total market value would be too large to count" {
+  most = Int.max_value()
+  issuer_limits: Limits = Map.of_pairs([("Acme", most), ("Bolt", 0)])
+  bond = Lot { security: "A", issuer: "Acme", quantity: 1, price: one_cent * 3 / 2, haircut: 0 }
+  excess = Lot { ..bond, security: "B", issuer: "Bolt", quantity: most - 11, price: one_cent }
+
+  // There's room for 10 cents more, which is what 7 units are rounded down to.
+  expect units_to_add([bond, excess], issuer_limits, 11) == [("A", 7)]
+  expect units_to_add([bond, excess], issuer_limits, 12) == []
+}
+
+test "the most that can be owed may still be covered" {
+  most = Int.max_value()
+  bond = Lot { security: "A", issuer: "Acme", quantity: 1, price: one_cent, haircut: 0 }
+  expect units_to_add([bond], Map.of_pairs([("Acme", most)]), most) == [("A", most - 1)]
+}
