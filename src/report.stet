@@ -6,6 +6,7 @@ import ./assessment { Assessment }
 import ./cover { Cover }
 import ./money { Cents }
 import ./pledge { Position }
+import ./returns { Return, Returns }
 import ./screening { Reason, Screened }
 import ./top_ups { TopUp }
 import ./valuation { Valuation }
@@ -15,6 +16,7 @@ const issuer_headings: List<Text> = [
 ]
 
 const rejection_headings: List<Text> = ["Security", "Issuer", "Quantity", "Reason"]
+const return_headings: List<Text> = ["Security", "Issuer", "Pledged", "Return"]
 const top_up_headings: List<Text> = ["Security", "Issuer", "Add"]
 
 // Other rows aren't padded to fit a longer name, or a small pledge could make a huge report.
@@ -177,11 +179,24 @@ fn rejection_table(positions: [Screened]) -> Text {
 // The part that follows the report when an amount is owed. It begins with a blank line.
 pub fn render_cover(owed: Cents, compared: Cover) -> Text {
   outcome = match compared {
-    :surplus(amount) => "Surplus: {money.format(amount)}\n"
+    :surplus(amount, found) => "Surplus: {money.format(amount)}\n\n{return_table(found)}"
     :shortfall(amount, cures) => "Shortfall: {money.format(amount)}\n\n{top_up_table(cures)}"
   }
 
   "\nOwed: {money.format(owed)}\n{outcome}"
+}
+
+fn return_table(found: Returns) -> Text {
+  listed = found.lines.filter(line => line.kept < line.lot.quantity)
+  if listed.is_empty() { return "Nothing can be returned.\n" }
+  table = lay_out([return_headings] + listed.map(return_row), [:left, :left, :right, :right])
+  eligible = money.format(found.eligible_after)
+  "All of these can be returned:\n{table}Eligible after returns: {eligible}\n"
+}
+
+fn return_row(line: Return) -> List<Text> {
+  pledged = line.lot.quantity
+  [line.lot.security, line.lot.issuer, pledged.with_commas(), (pledged - line.kept).with_commas()]
 }
 
 fn top_up_table(cures: [TopUp]) -> Text {

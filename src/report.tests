@@ -1,3 +1,4 @@
+import ./lot { Lot }
 import ./schedule
 import ./valuation { Holding }
 
@@ -82,4 +83,20 @@ test explain {
   :no_limit, bond                   => "its issuer has no concentration limit"
   :price_under_a_cent, bond         => "its price is less than a cent"
   :too_large, bond                  => "its market value is too large to count"
+}
+
+test "a name is shown among the returns and top-ups as in the other tables" {
+  long = "L".repeat(201)
+  short = Lot { security: "A\nB", issuer: "Acme", quantity: 5, price: money.one_cent, haircut: 0 }
+  lots = [Lot { ..short, security: "C", issuer: long }, short]
+  shown = lay_out([["A\nB"]], []).trim()
+
+  lines = lots.map(each => Return { lot: each, kept: 1 })
+  expect return_table(Returns { lines, eligible_after: 2 }).lines()[1..4] == [
+    "Security  Issuer  Pledged  Return",
+    "C  {long}  5  4",
+    "{shown.pad_end(8)}  Acme          5       4",
+  ]
+  expect top_up_table(lots.map(each => TopUp { lot: each, units: 7 })).lines()[1..]
+    == ["Security  Issuer  Add", "C  {long}  7", "{shown.pad_end(8)}  Acme      7"]
 }
