@@ -119,8 +119,8 @@ def write_csv(path, header, rows):
         file.writelines(",".join(map(str, row)) + "\n" for row in rows)
 
 
-def run_program(bands, limits, positions):
-    """Returns what `model` does, as read from the program's report."""
+def write_inputs(bands, limits, positions):
+    """Returns the command that values them."""
     shutil.rmtree("prices", ignore_errors=True)
     os.mkdir("prices")
     write_csv("schedule.csv", "asset_class,rating,min_bp,max_bp", ((*key, *band) for key, band in bands.items()))
@@ -135,7 +135,12 @@ def run_program(bands, limits, positions):
         write_csv(f"prices/2027-01-07-{number}.csv", ",".join(["security,price,haircut_bp", *columns]), rows)
 
     arguments = "--date 2027-01-07 --prices prices --schedule schedule.csv --limits limits.csv pledge.csv"
-    report = subprocess.check_output([os.environ["PROGRAM"], *arguments.split()], text=True)
+    return [os.environ["PROGRAM"], *arguments.split()]
+
+
+def run_program(bands, limits, positions):
+    """Returns what `model` does, as read from the program's report."""
+    report = subprocess.check_output(write_inputs(bands, limits, positions), text=True)
     _, issuers, rejections = report.split("\n\n")
     rows = [line.split() for line in issuers.splitlines()[1:]]
     amounts = OrderedDict((name, [int(re.sub("[,.]", "", cell)) for cell in cells]) for name, *cells in rows)

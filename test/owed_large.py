@@ -1,0 +1,52 @@
+#!/usr/bin/env python3
+"""Gives the built program, $PROGRAM, 100,000 lines of one issuer, with every haircut and billions of units on each.
+
+owed_model.py's search would take far too long here, so the model only values what the program suggests.
+"""
+import random
+import unittest
+from decimal import Decimal
+
+from model import Position, write_inputs
+from owed_model import money, run_part, total, with_quantity
+
+rng = random.Random(0)
+LINES = [Position(f"S{n}", "Acme", "bond", "A", rng.randint(10**9, 5 * 10**9),
+                  Decimal(rng.randint(10**6, 10**9)).scaleb(-8), rng.randint(0, 10_000)) for n in range(100_000)]
+BANDS, LIMITS = {("bond", "A"): (0, 10_000)}, {"Acme": 10**17}  # About 6.68e16 cents are eligible.
+COMMAND = write_inputs(BANDS, LIMITS, LINES)
+
+
+def eligible(pledge):
+    return total(BANDS, LIMITS, pledge)[1]
+
+
+def number(cell):
+    return int(cell.replace(",", ""))
+
+
+class LargePledge(unittest.TestCase):
+    def test_returns(self):
+        owed = 66 * 10**15
+        code, part, _ = run_part(COMMAND, owed)
+        returned = {security: number(units) for security, _, _, units in map(str.split, part[5:-1])}
+        left = [each._replace(quantity=each.quantity - returned.get(each.security, 0)) for each in LINES]
+        after = eligible(left)
+        self.assertEqual((code, part[-1]), (0, f"Eligible after returns: {money(after)}"))
+        self.assertGreaterEqual(after, owed)
+
+        cheapest = min((at for at, each in enumerate(left) if each.quantity),
+                       key=lambda at: left[at].price * (10_000 - left[at].haircut))
+        self.assertLess(eligible(with_quantity(left, cheapest, left[cheapest].quantity - 1)), owed)
+
+    def test_top_ups(self):
+        owed = 67 * 10**15
+        code, part, _ = run_part(COMMAND, owed)
+        self.assertEqual(code, 1)
+        security, _, units = part[-1].split()
+        line = LINES[int(security[1:])]
+        self.assertGreaterEqual(eligible(LINES + [line._replace(quantity=number(units))]), owed)
+        self.assertLess(eligible(LINES + [line._replace(quantity=number(units) - 1)]), owed)
+
+
+unittest.main()
