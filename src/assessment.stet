@@ -20,14 +20,14 @@ fn holding_of(screened: Screened) -> Holding? {
   if screened.verdict is :counted(holding, _) { holding } else { none }
 }
 
-spec fn counted_for(issuer: Text, positions: [Screened]) -> [Holding] {
+pub spec fn counted_for(issuer: Text, positions: [Screened]) -> [Holding] {
   positions.filter(each => each.position.issuer == issuer).filter_map(each => match each.verdict {
     :counted(holding, _) => some(holding)
     :rejected(_) => none
   })
 }
 
-spec fn value_counted(screened: Screened) -> Int {
+pub spec fn value_counted(screened: Screened) -> Int {
   if screened.verdict is :counted(holding, _) { holding.market_value } else { 0 }
 }
 
@@ -40,6 +40,18 @@ spec fn is_total_of(total: Valuation, exposures: [Exposure]) -> Bool {
 
 spec fn adds_up(amounts: Valuation) -> Bool {
   amounts.excess + amounts.haircut + amounts.eligible == amounts.market_value
+}
+
+// What `cover` needs to know of an assessment. It follows from `assess`'s claims.
+pub spec fn is_for(assessed: Assessment, positions: [Screened]) -> Bool {
+  assessed.total.market_value == positions.sum(value_counted)
+    and is_total_of(assessed.total, assessed.issuers.values())
+    and (every issuer: Text {
+      assessed.issuers.has(issuer) == (counted_for(issuer, positions).size > 0)
+    })
+    and every issuer, exposure in assessed.issuers {
+      is_valuation_of(exposure.valuation, counted_for(issuer, positions), exposure.limit)
+    }
 }
 
 pub fn assess(positions: [Screened], issuer_limits: Limits) -> Assessment {

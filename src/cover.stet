@@ -11,6 +11,17 @@ pub type Cover =
   | shortfall(amount: Cents, top_ups: List<TopUp>)
 
 pub fn compare(owed: Cents, assessed: Assessment, positions: [Screened]) -> Cover {
+  proved require screening.keep_their_prices(positions) and assessment.is_for(assessed, positions)
+  claim match result {
+    :surplus(amount, found) => amount == assessed.total.eligible - owed
+      and returns.follow_the_rule(found.lines, lot.lots_in(positions), assessed.issuers, owed)
+      and returns.leave_just_enough(found, assessed.issuers, owed)
+    :shortfall(amount, found) => amount > 0
+      and amount == owed - assessed.total.eligible
+      and top_ups.are_top_ups(found, lot.lots_in(positions), assessed, owed)
+  }
+
+  proof lot.lots_agree_with_the_report(assessed, positions)
   eligible = assessed.total.eligible
   lots = lot.counted_lots(positions)
   if eligible >= owed {

@@ -1,7 +1,11 @@
 // The pledge's counted lines, in a form that can be valued at other quantities.
+part proofs/lot
+
+import ./assessment { Assessment, Exposure, counted_for, value_counted }
+import ./ladder { Ladder, are_in_range }
 import ./money { BasisPoints, Cents, Price, one_cent }
-import ./screening { Screened }
-import ./valuation { Holding }
+import ./screening { Screened, keep_their_prices }
+import ./valuation { ExactHolding, Holding, as_exact, exact_eligible, value_up_to }
 
 // A number of shares or bonds, which may be none.
 pub type Units = Int where it >= 0
@@ -9,7 +13,62 @@ pub type Units = Int where it >= 0
 pub data Lot { security: Text, issuer: Text, quantity: Units, price: Price, haircut: BasisPoints }
   where price >= one_cent
 
-pub fn counted_lots(positions: [Screened]) -> List<Lot> { positions.filter_map(lot_of) }
+pub spec fn Lot.with_quantity(self, quantity: Units) -> Lot { Lot { ..self, quantity } }
+
+// Each line is rounded down to a cent by itself.
+pub spec fn Lot.exact(self) -> ExactHolding {
+  claim result.market_value >= 0
+
+  ExactHolding { market_value: @price * @quantity / 1_000_000, haircut: @haircut }
+}
+
+pub spec fn market_value_of(lots: [Lot]) -> Int { lots.sum(each => each.exact().market_value) }
+
+pub spec fn held_by(issuer: Text, lots: [Lot]) -> [ExactHolding] {
+  claim are_in_range(result)
+
+  lots.filter(each => each.issuer == issuer).map(each => each.exact())
+}
+
+pub spec fn eligible_for(issuer: Text, lots: [Lot], limit: Int) -> Int {
+  exact_eligible(held_by(issuer, lots), limit) / 10_000
+}
+
+// What these lots would make eligible, valued afresh. Only the issuers' limits are used.
+pub spec fn eligible_total(lots: [Lot], issuers: Map<Text, Exposure>) -> Int {
+  issuers.entry_list().sum(entry => eligible_for(entry.key, lots, entry.value.limit))
+}
+
+// Whether valuing these lots afresh gives the report's amounts.
+pub spec fn is_assessment_of(assessed: Assessment, lots: [Lot]) -> Bool {
+  assessed.total.eligible == eligible_total(lots, assessed.issuers)
+    and assessed.total.market_value == market_value_of(lots)
+    and (every each in lots { assessed.issuers.has(each.issuer) })
+    and every issuer, exposure in assessed.issuers {
+      exposure.valuation.eligible == eligible_for(issuer, lots, exposure.limit)
+    }
+}
+
+// There's a lot for each counted position, in the pledge's order, and for no rejected one.
+pub spec fn lots_in(positions: [Screened]) -> [Lot] {
+  positions.filter_map(each => match each.verdict {
+    :counted(holding, price) if price >= 1_000_000 => some(Lot {
+      security: each.position.security,
+      issuer: each.position.issuer,
+      quantity: each.position.quantity,
+      price,
+      haircut: holding.haircut,
+    })
+    else => none
+  })
+}
+
+pub fn counted_lots(positions: [Screened]) -> List<Lot> {
+  proved require keep_their_prices(positions)
+  claim result == lots_in(positions)
+
+  positions.filter_map(lot_of)
+}
 
 fn lot_of(screened: Screened) -> Lot? {
   :counted(holding, price) = screened.verdict else return none
@@ -25,10 +84,35 @@ fn lot_of(screened: Screened) -> Lot? {
 
 // What a line of this many units would count as. Its market value mustn't be too large to count.
 pub fn Lot.holding(self, units: Units) -> Holding {
+  claim as_exact(result) == @with_quantity(units).exact()
+
   Holding { market_value: Cents(@price * units / one_cent), haircut: @haircut }
 }
 
 // The most units whose market value, once it's rounded down, is no more than this.
 pub fn Lot.units_within(self, market_value: Cents) -> Units {
+  claim every units: Units {
+    (units <= result) == (@with_quantity(units).exact().market_value <= market_value)
+  }
+
   Units((i128(market_value) * one_cent + one_cent - 1) / @price)
+}
+
+pub spec fn is_highest_first(lots: [Lot]) -> Bool {
+  every j in 0..lots.size {
+    every i in 0..j { lots[i].haircut >= lots[j].haircut }
+  }
+}
+
+// Whether these are the same lots with the highest haircut first, and equal ones in the same order.
+pub spec fn is_by_haircut(ordered: [Lot], lots: [Lot]) -> Bool {
+  is_permutation(ordered, lots)
+    and is_highest_first(ordered)
+    and keeps_ties(ordered, lots, (a, b) => -a.haircut < -b.haircut)
+}
+
+pub fn by_haircut(lots: [Lot]) -> List<Lot> {
+  claim is_by_haircut(result, lots)
+
+  lots.sorted_by(each => -each.haircut)
 }

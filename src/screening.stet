@@ -110,6 +110,15 @@ spec fn is_verdict_on(
   }
 }
 
+// Whether each counted position's market value comes from the price that's kept with it.
+pub spec fn keep_their_prices(positions: [Screened]) -> Bool {
+  every each in positions {
+    if each.verdict is :counted(holding, price) {
+      price >= 1_000_000 and holding.market_value == price * each.position.quantity / 1_000_000
+    }
+  }
+}
+
 pub fn screen_all(
   positions: [Position],
   bands: Schedule,
@@ -117,6 +126,7 @@ pub fn screen_all(
   book: PriceBook,
 ) -> List<Screened> {
   claim result.map(each => each.position) == positions
+  claim keep_their_prices(result)
   claim every each in result {
     is_verdict_on(each.position, each.verdict, bands, issuer_limits)
   }

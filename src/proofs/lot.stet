@@ -1,0 +1,148 @@
+// Lemmas about valuing lots afresh, which the returns and the top-ups share.
+part of lot
+
+pub spec fn are_ladders_of(ladders: Map<Text, Ladder>, lots: [Lot]) -> Bool {
+  every issuer: Text {
+    held_by(issuer, lots) == if ladders.get(issuer) is some(own) { own.held() } else { [] }
+  }
+}
+
+pub proof fn haircuts_are_at_least(haircut: Int, issuer: Text, lots: [Lot]) {
+  require every each in lots { each.haircut >= haircut }
+  claim every holding in held_by(issuer, lots) { holding.haircut >= haircut }
+}
+
+pub proof fn order_is_ignored(a: [ExactHolding], b: [ExactHolding], limit: Int) {
+  require is_permutation(a, b)
+  claim exact_eligible(a, limit) == exact_eligible(b, limit)
+}
+
+// Putting a lot in changes only its own issuer's part of the total.
+pub proof fn other_issuers_stay(
+  earlier: [Lot],
+  added: Lot,
+  later: [Lot],
+  issuers: Map<Text, Exposure>,
+) {
+  require issuers.has(added.issuer)
+
+  spec limit = issuers[added.issuer].limit
+  claim eligible_total(earlier + [added] + later, issuers)
+      - eligible_for(added.issuer, earlier + [added] + later, limit)
+    == eligible_total(earlier + later, issuers) - eligible_for(added.issuer, earlier + later, limit)
+
+  entries = issuers.entry_list()
+  prove every name: Text {
+    name == added.issuer
+      or held_by(name, earlier + [added] + later) == held_by(name, earlier + later)
+  }
+
+  if entries.find_where(entry => entry.key == added.issuer) is some(at) {
+    sum_differs_at(
+      entries,
+      at,
+      entry => eligible_for(entry.key, earlier + [added] + later, entry.value.limit),
+      entry => eligible_for(entry.key, earlier + later, entry.value.limit),
+    )
+  }
+}
+
+// Whether these are the same lots, with no more units of any.
+pub spec fn is_part_of(less: [Lot], more: [Lot]) -> Bool {
+  less.size == more.size and every i in 0..less.size {
+    less[i].quantity <= more[i].quantity and less[i] == more[i].with_quantity(less[i].quantity)
+  }
+}
+
+proof fn value_up_to_grows(haircut: Int, issuer: Text, less: [Lot], more: [Lot]) {
+  require is_part_of(less, more)
+  claim value_up_to(haircut, held_by(issuer, less)) <= value_up_to(haircut, held_by(issuer, more))
+
+  if less.size > 0 {
+    last = less.size - 1
+    value_up_to_grows(haircut, issuer, less[..last], more[..last])
+    prove less == less[..last] + [less[last]] and more == more[..last] + [more[last]]
+    prove less[last].exact().market_value <= more[last].exact().market_value
+  }
+}
+
+proof fn eligible_for_grows(issuer: Text, less: [Lot], more: [Lot], limit: Int) {
+  require is_part_of(less, more)
+  claim eligible_for(issuer, less, limit) <= eligible_for(issuer, more, limit)
+
+  prove every haircut in range_list(0, 10_000) {
+    value_up_to(haircut, held_by(issuer, less)) <= value_up_to(haircut, held_by(issuer, more))
+  } by {
+    value_up_to_grows(haircut, issuer, less, more)
+  }
+
+  sum_le(
+    range_list(0, 10_000),
+    haircut => min(value_up_to(haircut, held_by(issuer, less)), limit),
+    haircut => min(value_up_to(haircut, held_by(issuer, more)), limit),
+  )
+}
+
+pub proof fn eligible_total_grows(less: [Lot], more: [Lot], issuers: Map<Text, Exposure>) {
+  require is_part_of(less, more)
+  claim eligible_total(less, issuers) <= eligible_total(more, issuers)
+
+  prove every entry in issuers.entry_list() {
+    eligible_for(entry.key, less, entry.value.limit)
+      <= eligible_for(entry.key, more, entry.value.limit)
+  } by {
+    eligible_for_grows(entry.key, less, more, entry.value.limit)
+  }
+
+  sum_le(
+    issuers.entry_list(),
+    entry => eligible_for(entry.key, less, entry.value.limit),
+    entry => eligible_for(entry.key, more, entry.value.limit),
+  )
+}
+
+pub proof fn order_changes_no_total(a: [Lot], b: [Lot], issuers: Map<Text, Exposure>) {
+  require is_permutation(a, b)
+  claim eligible_total(a, issuers) == eligible_total(b, issuers)
+
+  prove every entry in issuers.entry_list() {
+    eligible_for(entry.key, a, entry.value.limit) == eligible_for(entry.key, b, entry.value.limit)
+  } by {
+    order_is_ignored(held_by(entry.key, a), held_by(entry.key, b), entry.value.limit)
+  }
+}
+
+proof fn lots_hold_what_counts(issuer: Text, positions: [Screened]) {
+  require keep_their_prices(positions)
+  claim held_by(issuer, lots_in(positions)) == counted_for(issuer, positions).map(as_exact)
+  claim market_value_of(lots_in(positions)) == positions.sum(value_counted)
+
+  if positions.last() is some(last) {
+    earlier = positions[..positions.size - 1]
+    lots_hold_what_counts(issuer, earlier)
+    prove positions == earlier + [last]
+    prove lots_in(positions) == lots_in(earlier) + lots_in([last])
+    prove counted_for(issuer, positions)
+      == counted_for(issuer, earlier) + counted_for(issuer, [last])
+    prove held_by(issuer, lots_in([last])) == counted_for(issuer, [last]).map(as_exact)
+  }
+}
+
+// Valuing the lots afresh gives the same amounts as the report.
+pub proof fn lots_agree_with_the_report(assessed: Assessment, positions: [Screened]) {
+  require keep_their_prices(positions), assessment.is_for(assessed, positions)
+  claim is_assessment_of(assessed, lots_in(positions))
+
+  lots = lots_in(positions)
+  lots_hold_what_counts("", positions)
+  prove every issuer: Text {
+    held_by(issuer, lots) == counted_for(issuer, positions).map(as_exact)
+  } by {
+    lots_hold_what_counts(issuer, positions)
+  }
+
+  prove every each in lots { held_by(each.issuer, lots).size > 0 }
+  prove every entry in assessed.issuers.entry_list() {
+    entry.value.valuation.eligible == eligible_for(entry.key, lots, entry.value.limit)
+  }
+}

@@ -1,0 +1,159 @@
+// The lemmas behind returns.stet's claims.
+part of returns
+
+spec fn is_base_of(base: Base, issuer: Text, lots: [Lot], issuers: Map<Text, Exposure>) -> Bool {
+  issuers.get(issuer) is some(exposure)
+    and base.worth == exact_eligible(held_by(issuer, lots), exposure.limit)
+    and base.room == max(exposure.limit - exact_value(held_by(issuer, lots)), 0)
+}
+
+spec fn eligible_on(base: Base, earlier: [ExactHolding], current: Lot) -> Int {
+  (base.worth + exact_eligible(earlier + [current.exact()], base.room)) / 10_000
+}
+
+// All that a binary search shows, which is only about the numbers beside the place where it ends.
+spec fn is_search_result(
+  kept: Units,
+  after: Int,
+  current: Lot,
+  earlier: [ExactHolding],
+  base: Base,
+  eligible: Int,
+  owed: Int,
+) -> Bool {
+  other_issuers = eligible - eligible_on(base, earlier, current)
+  kept <= current.quantity
+    and after == other_issuers + eligible_on(base, earlier, current.with_quantity(kept))
+    and (kept == current.quantity or after >= owed)
+    and (kept == 0
+      or other_issuers + eligible_on(base, earlier, current.with_quantity(kept - 1)) < owed)
+}
+
+proof fn later_lots_fill_first(
+  higher: [ExactHolding],
+  current: Lot,
+  later: [Lot],
+  limit: Int,
+  room: Int,
+) {
+  require are_in_range(higher), every holding in higher { holding.haircut >= current.haircut }
+  require every each in later { each.haircut <= current.haircut }
+  require room == max(limit - exact_value(held_by(current.issuer, later)), 0)
+  claim exact_eligible(higher + held_by(current.issuer, later), limit)
+    == exact_eligible(held_by(current.issuer, later), limit) + exact_eligible(higher, room)
+
+  prove every holding in held_by(current.issuer, later) { holding.haircut <= current.haircut }
+
+  ladder.lower_haircuts_fill_first(higher, held_by(current.issuer, later), limit, room)
+}
+
+proof fn lot_goes_on_its_base(current: Lot, later: [Lot], limit: Int, room: Int, counted: Int) {
+  require every each in later { each.haircut <= current.haircut }
+  require room == max(limit - exact_value(held_by(current.issuer, later)), 0)
+  require counted == min(current.exact().market_value, room)
+  claim exact_eligible(held_by(current.issuer, [current] + later), limit)
+    == exact_eligible(held_by(current.issuer, later), limit) + counted * (10_000 - current.haircut)
+  claim room - counted == max(limit - exact_value(held_by(current.issuer, [current] + later)), 0)
+
+  prove held_by(current.issuer, [current] + later)
+    == [current.exact()] + held_by(current.issuer, later)
+
+  later_lots_fill_first([current.exact()], current, later, limit, room)
+  ladder.extra_gets_what_is_left([], current.exact(), room, counted)
+  ladder.nothing_is_eligible([], room - counted)
+}
+
+spec fn comes_between(earlier: [Lot], current: Lot, later: [Lot]) -> Bool {
+  (every each in earlier { each.haircut >= current.haircut })
+    and every each in later { each.haircut <= current.haircut }
+}
+
+// The total is `eligible_on`, plus an amount that doesn't depend on the current lot's quantity.
+proof fn total_by_base(
+  earlier: [Lot],
+  current: Lot,
+  later: [Lot],
+  base: Base,
+  issuers: Map<Text, Exposure>,
+) {
+  require comes_between(earlier, current, later), is_base_of(base, current.issuer, later, issuers)
+  claim eligible_total(earlier + [current] + later, issuers)
+    == eligible_on(base, held_by(current.issuer, earlier), current)
+      + eligible_total(earlier + later, issuers)
+      - eligible_for(current.issuer, earlier + later, issuers[current.issuer].limit)
+
+  higher = held_by(current.issuer, earlier) + [current.exact()]
+  lot.other_issuers_stay(earlier, current, later, issuers)
+  lot.haircuts_are_at_least(current.haircut, current.issuer, earlier)
+  prove held_by(current.issuer, earlier + [current] + later)
+    == higher + held_by(current.issuer, later)
+  later_lots_fill_first(higher, current, later, issuers[current.issuer].limit, base.room)
+}
+
+proof fn search_answers_for_the_pledge(
+  earlier: [Return],
+  line: Return,
+  later: [Lot],
+  base: Base,
+  issuers: Map<Text, Exposure>,
+  eligible: Int,
+  after: Int,
+  owed: Int,
+) {
+  require comes_between(left_of(earlier), line.lot, later),
+    is_base_of(base, line.lot.issuer, later, issuers)
+  require eligible == eligible_total(left_of(earlier) + [line.lot] + later, issuers),
+    eligible >= owed
+  require is_search_result(
+    line.kept,
+    after,
+    line.lot,
+    held_by(line.lot.issuer, left_of(earlier)),
+    base,
+    eligible,
+    owed,
+  )
+  claim after == eligible_total(left_of(earlier + [line]) + later, issuers) and after >= owed
+  claim keeps_fewest(earlier, line, later, issuers, owed)
+
+  left = left_of(earlier)
+  total_by_base(left, line.lot, later, base, issuers)
+  total_by_base(left, line.lot.with_quantity(line.kept), later, base, issuers)
+  prove left_of(earlier + [line]) == left + [line.lot.with_quantity(line.kept)]
+  if line.kept > 0 {
+    short = line.lot.with_quantity(line.kept - 1)
+    total_by_base(left, short, later, base, issuers)
+    prove every fewer: Units {
+      if fewer < line.kept {
+        eligible_total(left + [line.lot.with_quantity(fewer)] + later, issuers) < owed
+      }
+    } by {
+      lot.eligible_total_grows(
+        left + [line.lot.with_quantity(fewer)] + later,
+        left + [short] + later,
+        issuers,
+      )
+    }
+  }
+}
+
+// One unit fewer fell short while the later lots were whole, and returning some of those adds
+// nothing.
+proof fn no_more_could_go(lines: [Return], issuers: Map<Text, Exposure>, owed: Int) {
+  require every at, line in lines {
+    keeps_fewest(lines[..at], line, lines.map(each => each.lot)[at + 1..], issuers, owed)
+  }
+
+  spec left = left_of(lines)
+  claim every at, each in left {
+    if each.quantity > 0 {
+      eligible_total(left.with_item_at(at, each.with_quantity(each.quantity - 1)), issuers) < owed
+    }
+  } by {
+    short = lines[at].lot.with_quantity(lines[at].kept - 1)
+    then = left_of(lines[..at]) + [short] + lines.map(line => line.lot)[at + 1..]
+    prove every line in lines { line.kept <= line.lot.quantity }
+    prove eligible_total(then, issuers) < owed
+    lot.eligible_total_grows(left.with_item_at(at, short), then, issuers)
+  }
+}

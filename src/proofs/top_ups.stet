@@ -1,0 +1,116 @@
+// The lemmas behind top_ups.stet's claims.
+part of top_ups
+
+// The eligible total with a new line, going by just the holdings of its issuer.
+spec fn total_with(like: Lot, units: Units, held: [ExactHolding], assessed: Assessment) -> Int {
+  exposure = assessed.issuers.get(like.issuer) else return 0
+  assessed.total.eligible
+    - exposure.valuation.eligible
+    + exact_eligible(held + [like.with_quantity(units).exact()], exposure.limit) / 10_000
+}
+
+spec fn is_countable(like: Lot, units: Units, assessed: Assessment) -> Bool {
+  assessed.total.market_value + like.with_quantity(units).exact().market_value <= Int.max_value()
+}
+
+// All that a binary search shows, which is only about the numbers beside the place where it ends.
+spec fn is_search_result(
+  found: Units?,
+  like: Lot,
+  held: [ExactHolding],
+  assessed: Assessment,
+  owed: Int,
+) -> Bool {
+  if found is some(units) {
+    is_countable(like, units, assessed)
+      and total_with(like, units, held, assessed) >= owed
+      and (units == 0 or total_with(like, units - 1, held, assessed) < owed)
+  } else {
+    any most: Units {
+      total_with(like, most, held, assessed) < owed
+        and every units: Units { units <= most or not is_countable(like, units, assessed) }
+    }
+  }
+}
+
+proof fn total_with_is_the_total(
+  like: Lot,
+  units: Units,
+  held: [ExactHolding],
+  lots: [Lot],
+  assessed: Assessment,
+) {
+  require is_assessment_of(assessed, lots),
+    lots.has(like),
+    is_permutation(held, held_by(like.issuer, lots))
+  claim total_with(like, units, held, assessed)
+    == eligible_total(lots + [like.with_quantity(units)], assessed.issuers)
+
+  added = like.with_quantity(units)
+  lot.other_issuers_stay(lots, added, [], assessed.issuers)
+  prove held_by(like.issuer, lots + [added]) == held_by(like.issuer, lots) + [added.exact()]
+  lot.order_is_ignored(
+    held + [added.exact()],
+    held_by(like.issuer, lots) + [added.exact()],
+    assessed.issuers[like.issuer].limit,
+  )
+}
+
+proof fn fewer_fall_short(
+  like: Lot,
+  units: Units,
+  held: [ExactHolding],
+  lots: [Lot],
+  assessed: Assessment,
+  owed: Int,
+) {
+  require is_assessment_of(assessed, lots),
+    lots.has(like),
+    is_permutation(held, held_by(like.issuer, lots))
+  require total_with(like, units, held, assessed) < owed
+  claim every fewer: Units {
+    if fewer <= units {
+      eligible_total(lots + [like.with_quantity(fewer)], assessed.issuers) < owed
+    }
+  } by {
+    total_with_is_the_total(like, units, held, lots, assessed)
+    lot.eligible_total_grows(
+      lots + [like.with_quantity(fewer)],
+      lots + [like.with_quantity(units)],
+      assessed.issuers,
+    )
+  }
+}
+
+proof fn ladder_answers_for_the_pledge(
+  found: Units?,
+  like: Lot,
+  held: [ExactHolding],
+  lots: [Lot],
+  assessed: Assessment,
+  owed: Int,
+) {
+  require is_assessment_of(assessed, lots),
+    lots.has(like),
+    is_permutation(held, held_by(like.issuer, lots))
+  require is_search_result(found, like, held, assessed, owed)
+  claim is_fewest(found, like, lots, assessed, owed)
+  claim is_fewest(none, like, lots, assessed, owed) == (found is none)
+
+  if found is some(units) {
+    total_with_is_the_total(like, units, held, lots, assessed)
+    prove would_cure(like, units, lots, assessed, owed)
+    if units > 0 {
+      fewer_fall_short(like, units - 1, held, lots, assessed, owed)
+    }
+  } else {
+    prove every most: Units {
+      if total_with(like, most, held, assessed) < owed
+          and every units: Units { units <= most or not is_countable(like, units, assessed) } {
+        is_fewest(none, like, lots, assessed, owed)
+      }
+    } by {
+      fewer_fall_short(like, most, held, lots, assessed, owed)
+    }
+  }
+}
