@@ -176,8 +176,66 @@ fn rejection_table(positions: [Screened]) -> Text {
   summary + lay_out(rows, [:left, :left, :right, :left])
 }
 
+spec fn is_return_row(row: [Text], headings: [Text], line: Return) -> Bool {
+  has_cell(row, headings, "Security", line.lot.security)
+    and has_cell(row, headings, "Issuer", line.lot.issuer)
+    and has_cell(row, headings, "Pledged", decimal_with_commas(line.lot.quantity))
+    and has_cell(row, headings, "Return", decimal_with_commas(line.lot.quantity - line.kept))
+}
+
+// Whether this has a row for each line that returns something, in order, and then what's left.
+spec fn lists_returns(text: [u8], found: Returns) -> Bool {
+  listed = found.lines.filter(line => line.lot.quantity - line.kept > 0)
+  if listed.size == 0 {
+    text == "Nothing can be returned.\n"
+  } else {
+    any lay_out(rows, _) returned table {
+      rows.size == listed.size + 1
+        and (every at, line in listed { is_return_row(rows[at + 1], rows[0], line) })
+        and text
+          == "All of these can be returned:\n"
+            + table
+            + "Eligible after returns: "
+            + money.written(found.eligible_after)
+            + "\n"
+    }
+  }
+}
+
+spec fn is_top_up_row(row: [Text], headings: [Text], cure: TopUp) -> Bool {
+  has_cell(row, headings, "Security", cure.lot.security)
+    and has_cell(row, headings, "Issuer", cure.lot.issuer)
+    and has_cell(row, headings, "Add", decimal_with_commas(cure.units))
+}
+
+spec fn lists_top_ups(text: [u8], cures: [TopUp]) -> Bool {
+  if cures.size == 0 {
+    text == "No pledged security would cover it alone.\n"
+  } else {
+    any lay_out(rows, _) returned table {
+      rows.size == cures.size + 1
+        and (every at, cure in cures { is_top_up_row(rows[at + 1], rows[0], cure) })
+        and text == "Any one of these would cover it:\n" + table
+    }
+  }
+}
+
+spec fn cover_heading(owed: Int, label: [u8], difference: Int) -> [u8] {
+  "\nOwed: " + money.written(owed) + "\n" + label + ": " + money.written(difference) + "\n\n"
+}
+
 // The part that follows the report when an amount is owed. It begins with a blank line.
 pub fn render_cover(owed: Cents, compared: Cover) -> Text {
+  claim if compared is :surplus(amount, found) {
+    top = cover_heading(owed, "Surplus", amount)
+    top.is_prefix_of(result) and lists_returns(result.bytes[top.size..], found)
+  }
+
+  claim if compared is :shortfall(amount, cures) {
+    top = cover_heading(owed, "Shortfall", amount)
+    top.is_prefix_of(result) and lists_top_ups(result.bytes[top.size..], cures)
+  }
+
   outcome = match compared {
     :surplus(amount, found) => "Surplus: {money.format(amount)}\n\n{return_table(found)}"
     :shortfall(amount, cures) => "Shortfall: {money.format(amount)}\n\n{top_up_table(cures)}"
@@ -187,6 +245,8 @@ pub fn render_cover(owed: Cents, compared: Cover) -> Text {
 }
 
 fn return_table(found: Returns) -> Text {
+  claim lists_returns(result, found)
+
   listed = found.lines.filter(line => line.kept < line.lot.quantity)
   if listed.is_empty() { return "Nothing can be returned.\n" }
   table = lay_out([return_headings] + listed.map(return_row), [:left, :left, :right, :right])
@@ -195,17 +255,23 @@ fn return_table(found: Returns) -> Text {
 }
 
 fn return_row(line: Return) -> List<Text> {
+  claim is_return_row(result, return_headings, line)
+
   pledged = line.lot.quantity
   [line.lot.security, line.lot.issuer, pledged.with_commas(), (pledged - line.kept).with_commas()]
 }
 
 fn top_up_table(cures: [TopUp]) -> Text {
+  claim lists_top_ups(result, cures)
+
   if cures.is_empty() { return "No pledged security would cover it alone.\n" }
   rows = [top_up_headings] + cures.map(top_up_row)
   "Any one of these would cover it:\n{lay_out(rows, [:left, :left, :right])}"
 }
 
 fn top_up_row(cure: TopUp) -> List<Text> {
+  claim is_top_up_row(result, top_up_headings, cure)
+
   [cure.lot.security, cure.lot.issuer, cure.units.with_commas()]
 }
 
