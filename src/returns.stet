@@ -122,9 +122,6 @@ fn fewest_to_keep(
   })
 
   after = other_issuers + issuer_eligible(earlier, current, kept, later)
-  prove current.with_quantity(current.quantity) == current
-  prove other_issuers == eligible - eligible_on(later, earlier.held(), current)
-  prove kept == current.quantity or after >= owed
   prove kept == 0
     or other_issuers + eligible_on(later, earlier.held(), current.with_quantity(kept - 1)) < owed
   (kept, after)

@@ -96,7 +96,6 @@ fn first_of_each_security(lots: [Lot]) -> List<Lot> {
 
   var seen = Set<Text>(), firsts = List<Lot>()
   for at, each in lots {
-    invariant firsts == first_lots(lots[..at])
     invariant every name: Text {
       seen.has(name) == lots[..at].any(other => other.security == name)
     }

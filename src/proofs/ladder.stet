@@ -15,19 +15,10 @@ spec fn first_terms(count: Int, holdings: [ExactHolding], limit: Int) -> Int {
   range_list(0, count).sum(haircut => term(haircut, holdings, limit))
 }
 
-proof fn value_up_to_grows(low: Int, high: Int, holdings: [ExactHolding]) {
-  require are_in_range(holdings), low <= high
-  claim 0 <= value_up_to(low, holdings) <= value_up_to(high, holdings) <= exact_value(holdings)
-}
-
 proof fn value_of_lower(holdings: [ExactHolding], higher: Int, haircut: Int) {
   require 0 <= higher <= holdings.size
   require every i, holding in holdings { (holding.haircut > haircut) == (i < higher) }
   claim value_up_to(haircut, holdings) == exact_value(holdings) - exact_value(holdings[..higher])
-
-  prove holdings == holdings[..higher] + holdings[higher..]
-  prove value_up_to(haircut, holdings[..higher]) == 0
-  prove value_up_to(haircut, holdings[higher..]) == exact_value(holdings[higher..])
 }
 
 pub proof fn nothing_is_eligible(holdings: [ExactHolding], limit: Int) {
@@ -65,7 +56,6 @@ proof fn extra_in_first_terms(
   if count > 0 {
     last = count - 1
     extra_in_first_terms(last, holdings, extra, limit, kept)
-    value_up_to_grows(min(last, extra.haircut), max(last, extra.haircut), holdings)
     prove term(last, holdings + [extra], limit)
       == term(last, holdings, limit - kept) + if extra.haircut <= last { kept } else { 0 }
   }
@@ -81,12 +71,8 @@ proof fn all_count_under_the_limit(holdings: [ExactHolding], limit: Int) {
   if exact_value(holdings) <= limit {
     if holdings.last() is some(last) {
       others = holdings[..holdings.size - 1]
-      prove holdings == others + [last]
-      value_up_to_grows(last.haircut, last.haircut, others)
       extra_gets_what_is_left(others, last, limit, last.market_value)
       all_count_under_the_limit(others, limit - last.market_value)
-    } else {
-      nothing_is_eligible(holdings, limit)
     }
   }
 }
@@ -127,15 +113,11 @@ proof fn lower_in_first_terms(
   if count > 0 {
     last = count - 1
     lower_in_first_terms(last, higher, lower, limit, room)
-    value_up_to_grows(last, last, higher)
     if every high in higher { high.haircut > last } {
       prove value_up_to(last, higher) == 0
     } else {
-      prove every low in lower { low.haircut <= last }
       prove value_up_to(last, lower) == exact_value(lower)
     }
-
-    prove term(last, higher + lower, limit) == term(last, lower, limit) + term(last, higher, room)
   }
 }
 

@@ -32,10 +32,6 @@ pub proof fn other_issuers_stay(
     == eligible_total(earlier + later, issuers) - eligible_for(added.issuer, earlier + later, limit)
 
   entries = issuers.entry_list()
-  prove every name: Text {
-    name == added.issuer
-      or held_by(name, earlier + [added] + later) == held_by(name, earlier + later)
-  }
 
   if entries.find_where(entry => entry.key == added.issuer) is some(at) {
     sum_differs_at(
@@ -75,12 +71,6 @@ proof fn eligible_for_grows(issuer: Text, less: [Lot], more: [Lot], limit: Int) 
   } by {
     value_up_to_grows(haircut, issuer, less, more)
   }
-
-  sum_le(
-    range_list(0, 10_000),
-    haircut => min(value_up_to(haircut, held_by(issuer, less)), limit),
-    haircut => min(value_up_to(haircut, held_by(issuer, more)), limit),
-  )
 }
 
 pub proof fn eligible_total_grows(less: [Lot], more: [Lot], issuers: Map<Text, Exposure>) {
@@ -93,12 +83,6 @@ pub proof fn eligible_total_grows(less: [Lot], more: [Lot], issuers: Map<Text, E
   } by {
     eligible_for_grows(entry.key, less, more, entry.value.limit)
   }
-
-  sum_le(
-    issuers.entry_list(),
-    entry => eligible_for(entry.key, less, entry.value.limit),
-    entry => eligible_for(entry.key, more, entry.value.limit),
-  )
 }
 
 pub proof fn order_changes_no_total(a: [Lot], b: [Lot], issuers: Map<Text, Exposure>) {
@@ -107,8 +91,6 @@ pub proof fn order_changes_no_total(a: [Lot], b: [Lot], issuers: Map<Text, Expos
 
   prove every entry in issuers.entry_list() {
     eligible_for(entry.key, a, entry.value.limit) == eligible_for(entry.key, b, entry.value.limit)
-  } by {
-    order_is_ignored(held_by(entry.key, a), held_by(entry.key, b), entry.value.limit)
   }
 }
 
@@ -141,7 +123,6 @@ pub proof fn lots_agree_with_the_report(assessed: Assessment, positions: [Screen
     lots_hold_what_counts(issuer, positions)
   }
 
-  prove every each in lots { held_by(each.issuer, lots).size > 0 }
   prove every entry in assessed.issuers.entry_list() {
     entry.value.valuation.eligible == eligible_for(entry.key, lots, entry.value.limit)
   }

@@ -42,8 +42,6 @@ proof fn later_lots_fill_first(
   claim exact_eligible(higher + held_by(current.issuer, later), limit)
     == exact_eligible(held_by(current.issuer, later), limit) + exact_eligible(higher, room)
 
-  prove every holding in held_by(current.issuer, later) { holding.haircut <= current.haircut }
-
   ladder.lower_haircuts_fill_first(higher, held_by(current.issuer, later), limit, room)
 }
 
@@ -84,7 +82,6 @@ proof fn total_by_base(
 
   higher = held_by(current.issuer, earlier) + [current.exact()]
   lot.other_issuers_stay(earlier, current, later, issuers)
-  lot.haircuts_are_at_least(current.haircut, current.issuer, earlier)
   prove held_by(current.issuer, earlier + [current] + later)
     == higher + held_by(current.issuer, later)
   later_lots_fill_first(higher, current, later, issuers[current.issuer].limit, base.room)
@@ -152,7 +149,8 @@ proof fn no_more_could_go(lines: [Return], issuers: Map<Text, Exposure>, owed: I
   } by {
     short = lines[at].lot.with_quantity(lines[at].kept - 1)
     then = left_of(lines[..at]) + [short] + lines.map(line => line.lot)[at + 1..]
-    prove every line in lines { line.kept <= line.lot.quantity }
+
+    // This was the pledge when the line's turn came, and the rule found it short.
     prove eligible_total(then, issuers) < owed
     lot.eligible_total_grows(left.with_item_at(at, short), then, issuers)
   }

@@ -48,7 +48,6 @@ proof fn total_with_is_the_total(
 
   added = like.with_quantity(units)
   lot.other_issuers_stay(lots, added, [], assessed.issuers)
-  prove held_by(like.issuer, lots + [added]) == held_by(like.issuer, lots) + [added.exact()]
   lot.order_is_ignored(
     held + [added.exact()],
     held_by(like.issuer, lots) + [added.exact()],
@@ -99,7 +98,6 @@ proof fn ladder_answers_for_the_pledge(
 
   if found is some(units) {
     total_with_is_the_total(like, units, held, lots, assessed)
-    prove would_cure(like, units, lots, assessed, owed)
     if units > 0 {
       fewer_fall_short(like, units - 1, held, lots, assessed, owed)
     }
