@@ -57,8 +57,9 @@
 - Issuers are listed in the order that the pledge first names them. One with no counted position
   appears only among the rejections.
 - A row of the report with a name of over 200 bytes is printed whole, but isn't lined up with the rest.
-- The amount after `--owed` is written like a limit, and may be zero. A pledge covers it if its
-  eligible total, valued afresh with every limit and rounding, is at least that much.
+- The amount after `--owed` is read just as a limit is, and may be zero. So 2.5E+06 and 1,000 are
+  refused. A pledge covers it if its eligible total, valued afresh with every limit and rounding, is at
+  least that much.
 - With a surplus, even of 0.00, the counted lines are taken by haircut, highest first, and equal ones in
   the pledge's order. Each returns the most whole units that leave the pledge covering, with the earlier
   returns gone. Lots of one security are separate lines.

@@ -1,7 +1,8 @@
 # Haircut Schedule Check
 
 Tells a collateral desk what a pledge of bonds and shares is worth after concentration limits and
-haircuts. Prices and haircuts come from the Python pricing module, python/pricer.py.
+haircuts. Given the cash that's owed, it also says what can go back, or what to call for. Prices and
+haircuts come from the Python pricing module, python/pricer.py.
 
 Build it with `stet build`, which needs Python 3.11 and a C compiler. That writes tmp/main, and the
 folder tmp/main.foreign, which has to stay beside it. Then try the sample:
@@ -28,8 +29,43 @@ It prints:
 The real total is the first table's last row, and has no limit. An issuer that's named "Total" has an
 ordinary row above it.
 
-It exits with 0 once the report is printed, even if positions were rejected. It exits with 2 if an
-option or a file can't be used, and with 3 if the report couldn't be written.
+It exits with 0 once the report is printed, even if positions were rejected, or with 1 if the report
+ends in a shortfall. It exits with 2 if an option or a file can't be used, and with 3 if the report
+couldn't be written.
+
+## What can go back, or what to call for
+
+`--owed AMOUNT` gives the cash that the counterparty owes, written like a limit. The pledge *covers* it
+if the eligible total is at least that much. With `--owed 2500000.00`, the sample's report goes on:
+
+    Owed: 2,500,000.00
+    Surplus: 403,904.59
+
+    All of these can be returned:
+    Security   Issuer  Pledged  Return
+    ACME       Acme      6,000   6,000
+    BOLT       Bolt        333     333
+    ACME-2030  Acme      1,200     621
+    Eligible after returns: 2,500,556.25
+
+The lines with the highest haircuts go first, and each returns as many units as leave the pledge
+covering. Excess costs nothing to return. If no unit can go, it says "Nothing can be returned."
+
+With `--owed 3000000.00`, it prints this instead, and exits with 1:
+
+    Owed: 3,000,000.00
+    Shortfall: 96,095.41
+
+    Any one of these would cover it:
+    Security  Issuer      Add
+    T-2031    Treasury     99
+    BOLT      Bolt      9,417
+
+Each row is the fewest units that would cover, if they alone were pledged as a new line at today's
+price and haircut. Acme's securities are left out here because its limit is in the way. If no security
+would do, it says "No pledged security would cover it alone."
+
+A rejected position is in neither list. It may only be missing today's price, so the desk decides.
 
 ## The files
 
@@ -89,6 +125,21 @@ libraries, and don't say that the program never crashes. `stet prove --list-clai
   the amounts can be counted. The order of its positions changes no amount.
 - Rounding market values down never makes more eligible than the exact ones would.
 
+**Returns and top-ups**
+
+Each of these values the changed pledge afresh, by the same rules as above, with today's prices and
+haircuts.
+- There's a surplus just if the eligible total is at least what's owed, and the surplus or shortfall is
+  the difference.
+- The counted lines are taken by haircut, highest first, and equal ones in the pledge's order. Each
+  returns the most units that leave the pledge covering, with the earlier returns gone.
+- After all the returns, what's left covers, and wouldn't with one unit fewer on any counted line.
+  "Eligible after returns" is its eligible total.
+- Each top-up covers by itself and can be counted, and no fewer units would cover. A security with a
+  counted line is left out just if no number would do. The others are listed once, in the order of
+  their first counted lines.
+- No rejected position is in either list.
+
 **The report**
 - Each of the total's four amounts is the sum of the issuers'. Its market value is that of all the
   counted positions, and the valuation fails just if that's too large to count.
@@ -96,10 +147,13 @@ libraries, and don't say that the program never crashes. `stet prove --list-clai
   amount is written to the cent, in the cell below its own heading.
 - Every rejected position has one row, in the pledge's order, and no other position has any. The
   count above them is right.
+- `--owed` only adds a part at the end. That has what's owed, the surplus or shortfall, and one row for
+  each line that returns something or each top-up, with each number below its own heading.
 - Each of those rows is laid out once and in order, however long its names are. That takes it on
   trust that Stet's `unicode.format_table` gives one line for each row, which is only tested.
-- A valuation exits with 0 only once that report has been printed. A pledge is refused only if a file
-  can't be read or is refused, Python can't load the day's prices, or the total is too large.
+- A valuation exits with 0 or 1 only once that report has been printed, and with 1 just for a
+  shortfall. A pledge is refused only if a file can't be read or is refused, Python can't load the
+  day's prices, or the total is too large.
 
 ## What's checked as it runs
 
@@ -112,7 +166,8 @@ libraries, and don't say that the program never crashes. `stet prove --list-clai
 
 ## What's only tested
 
-- Reading the command line, and turning a file's text into rows. That includes which rows are invalid.
+- Reading the command line, and turning a file's text into rows. That includes which rows are invalid,
+  and which amounts `--owed` takes.
 - All of the Python code: which files it reads, which it refuses as cut off or as not ordinary files,
   what they say that a security is, which securities it can't price, and its cutting of prices to
   eight places. So is the fact that the folder it's handed is the folder of prices.
@@ -126,4 +181,5 @@ above a larger or an unrounded one. test/padding.py checks that all four kinds o
 whatever spaces are around their cells, and test/growth.py tries large inputs of awkward shapes.
 test/faulty_python.py tries the guard and the sandbox on Python code that misbehaves.
 test/pricer_test.py cuts a price file at every byte, and test/file_kinds.py puts pipes, devices and
-links among the prices.
+links among the prices. test/owed_model.py compares the returns and top-ups with a plain model's, and
+test/owed_large.py tries them on 100,000 lines of one issuer, with billions of units on each.

@@ -1,6 +1,7 @@
 // haircut-check --date DATE --prices DIR --schedule FILE --limits FILE [--owed AMOUNT] PLEDGE
 //
 // Prints what a pledge is worth after concentration limits and haircuts, and what was rejected.
+// With --owed, it also prints what can be returned, or what would cure a shortfall.
 import cli
 import glue
 import grants
