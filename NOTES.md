@@ -1,5 +1,14 @@
 # Notes
 
+## Open questions
+1. Is it right that `--round-to` always rounds a return down and a top-up up? The ticket asked for the
+   nearest multiple, with a half going up. But an unrounded return is already the most that leaves the
+   pledge covering, and an unrounded top-up is the fewest that cover. So wherever the nearest multiple
+   lies the other way, it would leave the desk short, against rules 11 and 12, and those were kept. In
+   hundreds, README.md's sample returns 600 bonds and not 700 with 2,450,000.00 owed, where 700 would
+   leave it 24,493.75 short. With 3,000,000.00 owed it calls for 9,500 shares and not 9,400, which
+   would leave it 166.06 short.
+
 ## Rules that must always hold
 1. A position whose haircut is outside its schedule band is rejected and never counted, whatever its
    price.
@@ -17,9 +26,13 @@
 10. Every issuer with a counted position, and every rejected position, has its own line in the report,
     however long its name is.
 11. After all the listed returns, what's left still covers what's owed, and not one more counted unit
-    could go.
-12. Each listed top-up covers what's owed by itself, and one unit fewer wouldn't.
+    could go. With `--round-to N` it still covers, and no line could return N more, or all the rest.
+12. Each listed top-up covers what's owed by itself, and one unit fewer wouldn't. With `--round-to N`
+    it still covers, and N fewer wouldn't.
 13. `--owed` only adds a part to the end of the report. All that's above it is the same without it.
+14. With `--round-to N`, each number under "Return" or "Add" is a multiple of N, unless it's a whole
+    line going back.
+15. `--round-to 1` gives the same answers as no `--round-to`.
 
 ## Other rules
 - A price is a rate, and needn't be whole cents. It counts to eight decimal places, and later digits
@@ -66,5 +79,9 @@
 - With a shortfall nothing is returned, not even excess. Each security that has a counted line is listed
   once, in the order of its first counted line, with the fewest whole units that would cover as one new
   line. It's left out if no number would, or if the total market value would be too large to count.
+- With `--round-to N`, a line that can go back whole does. Any other return is rounded down to a
+  multiple of N before the next line is taken, and has no row if that's 0. A top-up is rounded up to a
+  multiple of N, and is left out if the total market value would then be too large to count.
+- N is from 1 to 9,223,372,036,854,775,807, as a quantity is. `--round-to` is refused without `--owed`.
 - A rejected position is never returned or called for, even when nothing is owed.
 - A shortfall exits with 1 only once the whole report is printed. If that can't be written, it's 3.
