@@ -1,6 +1,6 @@
 // Compares the eligible total with the cash that's owed, and says what to do about the difference.
 import ./assessment { Assessment }
-import ./lot
+import ./lot { Step }
 import ./money { Cents }
 import ./returns { Returns }
 import ./screening { Screened }
@@ -10,12 +10,12 @@ pub type Cover =
   | surplus(amount: Cents, returns: Returns)
   | shortfall(amount: Cents, top_ups: List<TopUp>)
 
-pub fn compare(owed: Cents, assessed: Assessment, positions: [Screened]) -> Cover {
+pub fn compare(owed: Cents, assessed: Assessment, positions: [Screened], step: Step) -> Cover {
   proved require screening.keep_their_prices(positions) and assessment.is_for(assessed, positions)
   claim match result {
     :surplus(amount, found) => amount == assessed.total.eligible - owed
-      and returns.follow_the_rule(found.lines, lot.lots_in(positions), assessed.issuers, owed)
-      and returns.leave_just_enough(found, assessed.issuers, owed)
+      and returns.follow_the_rule(found.lines, lot.lots_in(positions), assessed.issuers, owed, step)
+      and returns.leave_just_enough(found, assessed.issuers, owed, step)
     :shortfall(amount, found) => amount > 0
       and amount == owed - assessed.total.eligible
       and top_ups.are_top_ups(found, lot.lots_in(positions), assessed, owed)
@@ -25,7 +25,7 @@ pub fn compare(owed: Cents, assessed: Assessment, positions: [Screened]) -> Cove
   eligible = assessed.total.eligible
   lots = lot.counted_lots(positions)
   if eligible >= owed {
-    :surplus(eligible - owed, returns.find(lots, assessed, owed))
+    :surplus(eligible - owed, returns.find(lots, assessed, owed, step))
   } else {
     :shortfall(owed - eligible, top_ups.find(lots, assessed, owed))
   }

@@ -10,6 +10,9 @@ import ./valuation { ExactHolding, Holding, as_exact, exact_eligible, value_up_t
 // A number of shares or bonds, which may be none.
 pub type Units = Int where it >= 0
 
+// Returns and top-ups come in multiples of this many units.
+pub type Step = Int where it >= 1
+
 pub data Lot { security: Text, issuer: Text, quantity: Units, price: Price, haircut: BasisPoints }
   where price >= one_cent
 

@@ -1,4 +1,5 @@
-// haircut-check --date DATE --prices DIR --schedule FILE --limits FILE [--owed AMOUNT] PLEDGE
+// haircut-check --date DATE --prices DIR --schedule FILE --limits FILE
+//   [--owed AMOUNT [--round-to N]] PLEDGE
 //
 // Prints what a pledge is worth after concentration limits and haircuts, and what was rejected.
 // With --owed, it also prints what can be returned, or what would cure a shortfall.
@@ -10,6 +11,7 @@ import system
 import ./assessment
 import ./cover
 import ./limits
+import ./lot { Step }
 import ./owed { Owed }
 import ./pledge
 import ./pricing { Pricing }
@@ -28,6 +30,7 @@ data Options {
   schedule: cli.File,  // the haircut bands, by asset class and rating
   limits: cli.File,    // the concentration limits, by issuer
   owed: Owed?,         // the cash that's owed, to compare with the eligible total
+  round_to: Step?,     // round returns down, and top-ups up, to a multiple of N units
 }
 
 // The folder has to stay an option. Granting an operand would let Python read every file that the
@@ -37,7 +40,8 @@ Options is cli.Cli {
   prices as "--prices DIR",
   schedule as "--schedule FILE",
   limits as "--limits FILE",
-  owed as "--owed AMOUNT"
+  owed as "--owed AMOUNT",
+  round_to as "--round-to N"
 }
 
 type Outcome { text: Text, is_short: Bool }
@@ -82,14 +86,15 @@ fn run(options: Options) -> Outcome {
     }
   }
 
-  claim before cover.compare(cents, assessed, positions) {
+  claim before cover.compare(step: used) { used == (options.round_to else 1) }
+  claim before cover.compare(cents, assessed, positions, _) {
     options.owed?.cents == cents and any assessment.assess(same_positions, _) returned answer {
       same_positions == positions and identical(answer, assessed)
     }
   }
 
   claim before report.render_cover(cents, compared) {
-    any cover.compare(same_cents, _, _) returned answer {
+    any cover.compare(same_cents, _, _, _) returned answer {
       same_cents == cents and answer == compared
     }
   }
@@ -139,7 +144,7 @@ fn run(options: Options) -> Outcome {
 
   text = report.render(options.date, assessed, screened)
   cents = options.owed?.cents else return Outcome { text, is_short: false }
-  compared = cover.compare(cents, assessed, screened)
+  compared = cover.compare(cents, assessed, screened, options.round_to else 1)
   Outcome {
     text: text + report.render_cover(cents, compared),
     is_short: compared is :shortfall(_, _),
@@ -166,9 +171,21 @@ fn main() -> u8 {
   claim never uses Stdout except [io.write_stdout, cli.read, cli.report]
 
   // It has no reason of its own to exit with anything else.
-  claim result <= 1 or cli.read failed _ or run failed _ or io.write_stdout failed _
+  claim result <= 1
+    or cli.read failed _
+    or run failed _
+    or io.write_stdout failed _
+    or any cli.read<Options>(_, _, _, _, _) returned given {
+      given.round_to is not none and given.owed is none
+    }
 
   options = cli.read<Options>(program) catch e { return cli.report(e) }
+
+  // With this as a `where` on Options, check can't match its files to the limits in package.stet.
+  if options.round_to is not none and options.owed is none {
+    return cli.report(cli.invalid(program, "--round-to needs --owed"))
+  }
+
   outcome = run(options) catch e {
     return io.report(2, system.unquoted_line("{program}: {e.message}"))
   }

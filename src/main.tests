@@ -23,10 +23,12 @@ fn check(
   day: Str = "2027-01-07",
   prices: Str = "prices",
   owed: Str? = none,
+  round_to: Str? = none,
 ) -> CommandResult {
   files = "--prices testdata/{prices} --schedule schedule --limits limits {pledge_file}"
   option = if owed is some(amount) { "--owed {amount} " } else { "" }
-  run_command("--date {day} {option}{files}")
+  rounding = if round_to is some(step) { "--round-to {step} " } else { "" }
+  run_command("--date {day} {option}{rounding}{files}")
 }
 
 // Expects this report, below its title, for a pledge that's valued by a folder in testdata/.
@@ -354,12 +356,19 @@ test "a pledge that's too large to count isn't valued" with scenarios {
 }
 
 // Expects the report that's printed without --owed, and then a blank line and this part.
-fn expect_cover(rows: [Str], owed: Str, exit_code: u8, part: Str, prices: Str = "prices") {
+fn expect_cover(
+  rows: [Str],
+  owed: Str,
+  exit_code: u8,
+  part: Str,
+  prices: Str = "prices",
+  round_to: Str? = none,
+) {
   with_sample(() => {
     write_pledge(rows)
     report_alone = check(prices: prices)
     expect report_alone.exit_code == 0
-    expect check(prices: prices, owed: owed)
+    expect check(prices: prices, owed: owed, round_to: round_to)
       == CommandResult { exit_code, stdout: "{report_alone.stdout}\n{part}\n" }
   })
 }
@@ -502,6 +511,113 @@ test "a bad amount is refused by the option's name" with scenarios {
       expect check(owed: amount) == refusal(
         "--owed must be zero or more, with at most 2 decimal places, such as 1250.00 (see --help)"
       )
+    }
+  })
+}
+
+test "a return is rounded, but a whole line goes back with its odd units" with scenarios {
+  expect_cover(
+    mixed_pledge,
+    "2500000.00",
+    0,
+    """
+      Owed: 2,500,000.00
+      Surplus: 403,904.59
+
+      All of these can be returned:
+      Security   Issuer  Pledged  Return
+      ACME       Acme      6,000   6,000
+      BOLT       Bolt        333     333
+      ACME-2030  Acme      1,200     600
+      Eligible after returns: 2,520,506.25
+      """,
+    round_to: "100",
+  )
+}
+
+test "a later line uses the surplus that rounding left" with scenarios {
+  expect_cover(
+    ["ACME,Acme,equity,,1000", "BOLT,Bolt,equity,,5000"],
+    "83600.00",
+    0,
+    """
+      Owed: 83,600.00
+      Surplus: 4,926.25
+
+      All of these can be returned:
+      Security  Issuer  Pledged  Return
+      ACME      Acme      1,000     100
+      BOLT      Bolt      5,000     100
+      Eligible after returns: 83,755.72
+      """,
+    round_to: "100",
+  )
+}
+
+test "a return that rounds to 0 has no row" with scenarios {
+  expect_cover(
+    ["T-2031,Treasury,government,AAA,2000"],
+    "1920000.00",
+    0,
+    """
+      Owed: 1,920,000.00
+      Surplus: 30,506.25
+
+      Nothing can be returned.
+      """,
+    round_to: "100",
+  )
+}
+
+// 674 bonds could go, and the nearest hundred would leave a shortfall of 24,493.75.
+test "a return is never rounded up" with scenarios {
+  expect_cover(
+    mixed_pledge,
+    "2450000.00",
+    0,
+    """
+      Owed: 2,450,000.00
+      Surplus: 453,904.59
+
+      All of these can be returned:
+      Security   Issuer  Pledged  Return
+      ACME       Acme      6,000   6,000
+      BOLT       Bolt        333     333
+      ACME-2030  Acme      1,200     600
+      Eligible after returns: 2,520,506.25
+      """,
+    round_to: "100",
+  )
+}
+
+test "rounding to 1 changes nothing" with scenarios {
+  with_sample(() => {
+    for amount in ["2500000.00", "3000000.00"] {
+      expect check(owed: amount, round_to: "1") == check(owed: amount)
+    }
+  })
+}
+
+test "a bad --round-to is refused by its name" with scenarios {
+  with_sample(() => {
+    for (step, problem) in [
+      ("0", "must be at least 1"),
+      ("-100", "must be at least 1"),
+      ("2.5", "has to be an integer"),
+      ("1e2", "has to be an integer"),
+      ("1,000", "has to be an integer"),
+      ("9223372036854775808", "is out of range"),
+    ] {
+      expect check(owed: "2500000.00", round_to: step)
+        == refusal("--round-to {problem} (see --help)")
+    }
+  })
+}
+
+test "--round-to is refused without --owed, even if it's 1" with scenarios {
+  with_sample(() => {
+    for step in ["100", "1"] {
+      expect check(round_to: step) == refusal("--round-to needs --owed (see --help)")
     }
   })
 }

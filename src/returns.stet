@@ -3,7 +3,7 @@ part proofs/returns
 
 import ./assessment { Assessment, Exposure }
 import ./ladder { Ladder, are_in_range, exact_value, worth_of }
-import ./lot { Lot, Units, eligible_for, eligible_total, held_by, is_assessment_of }
+import ./lot { Lot, Step, Units, eligible_for, eligible_total, held_by, is_assessment_of }
 import ./money { Cents, whole }
 import ./valuation { ExactHolding, exact_eligible }
 
@@ -19,20 +19,27 @@ data Base { worth: i128, room: Cents }
 
 spec fn left_of(lines: [Return]) -> [Lot] { lines.map(line => line.lot.with_quantity(line.kept)) }
 
-// Whether the line keeps the fewest units that cover, with the earlier returns gone and the later
-// lots still whole.
+// Whether keeping this many units returns the whole lot, or else a multiple of the step.
+spec fn is_round_return(pledged: Lot, kept: Int, step: Step) -> Bool {
+  kept == 0 or (pledged.quantity - kept) % step == 0
+}
+
+// Whether the line has the largest round return that leaves the pledge covering, with the earlier
+// returns gone and the later lots still whole.
 spec fn keeps_fewest(
   earlier: [Return],
   line: Return,
   later: [Lot],
   issuers: Map<Text, Exposure>,
   owed: Int,
+  step: Step,
 ) -> Bool {
   line.kept <= line.lot.quantity
+    and is_round_return(line.lot, line.kept, step)
     and eligible_total(left_of(earlier) + [line.lot.with_quantity(line.kept)] + later, issuers)
       >= owed
     and every fewer: Units {
-      if fewer < line.kept {
+      if fewer < line.kept and is_round_return(line.lot, fewer, step) {
         eligible_total(left_of(earlier) + [line.lot.with_quantity(fewer)] + later, issuers) < owed
       }
     }
@@ -43,29 +50,37 @@ pub spec fn follow_the_rule(
   lots: [Lot],
   issuers: Map<Text, Exposure>,
   owed: Int,
+  step: Step,
 ) -> Bool {
   ordered = lines.map(line => line.lot)
   lot.is_by_haircut(ordered, lots) and every at, line in lines {
-    keeps_fewest(lines[..at], line, ordered[at + 1..], issuers, owed)
+    keeps_fewest(lines[..at], line, ordered[at + 1..], issuers, owed, step)
   }
 }
 
-// Whether what's left after all the returns still covers, and not one more unit could go.
-pub spec fn leave_just_enough(found: Returns, issuers: Map<Text, Exposure>, owed: Int) -> Bool {
+// Whether what's left after all the returns still covers, and no line could return another step,
+// or all the rest.
+pub spec fn leave_just_enough(
+  found: Returns,
+  issuers: Map<Text, Exposure>,
+  owed: Int,
+  step: Step,
+) -> Bool {
   left = left_of(found.lines)
   found.eligible_after == eligible_total(left, issuers)
     and found.eligible_after >= owed
     and every at, each in left {
       if each.quantity > 0 {
-        eligible_total(left.with_item_at(at, each.with_quantity(each.quantity - 1)), issuers) < owed
+        less = each.with_quantity(max(each.quantity - step, 0))
+        eligible_total(left.with_item_at(at, less), issuers) < owed
       }
     }
 }
 
-pub fn find(lots: [Lot], assessed: Assessment, owed: Cents) -> Returns {
+pub fn find(lots: [Lot], assessed: Assessment, owed: Cents, step: Step) -> Returns {
   proved require is_assessment_of(assessed, lots) and assessed.total.eligible >= owed
-  claim follow_the_rule(result.lines, lots, assessed.issuers, owed)
-  claim leave_just_enough(result, assessed.issuers, owed)
+  claim follow_the_rule(result.lines, lots, assessed.issuers, owed, step)
+  claim leave_just_enough(result, assessed.issuers, owed, step)
 
   ordered = lot.by_haircut(lots)
   proof lot.order_changes_no_total(ordered, lots, assessed.issuers)
@@ -77,7 +92,7 @@ pub fn find(lots: [Lot], assessed: Assessment, owed: Cents) -> Returns {
     invariant eligible == eligible_total(left_of(lines) + ordered[at..], assessed.issuers)
       and eligible >= owed
     invariant every i, line in lines {
-      keeps_fewest(lines[..i], line, ordered[i + 1..], assessed.issuers, owed)
+      keeps_fewest(lines[..i], line, ordered[i + 1..], assessed.issuers, owed, step)
     }
 
     prove ordered[at..] == [each] + ordered[at + 1..]
@@ -86,7 +101,7 @@ pub fn find(lots: [Lot], assessed: Assessment, owed: Cents) -> Returns {
     proof lot.haircuts_are_at_least(each.haircut, each.issuer, left_of(lines))
     edit earlier = ladders.get_or_insert_by(each.issuer, Ladder.new)
     prove earlier.held() == held_by(each.issuer, left_of(lines))
-    (kept, after) = fewest_to_keep(each, earlier, bases[at], eligible, owed)
+    (kept, after) = fewest_to_keep(each, earlier, bases[at], eligible, owed, step)
     proof search_answers_for_the_pledge(
       lines,
       Return { lot: each, kept },
@@ -96,34 +111,39 @@ pub fn find(lots: [Lot], assessed: Assessment, owed: Cents) -> Returns {
       eligible,
       after,
       owed,
+      step,
     )
     eligible = after
     earlier.push(each.holding(kept))
     lines.push(Return { lot: each, kept })
   }
 
-  proof no_more_could_go(lines, assessed.issuers, owed)
+  proof no_more_could_go(lines, assessed.issuers, owed, step)
   Returns { lines, eligible_after: eligible }
 }
 
-// Returns the fewest units of this lot that keep the pledge covering, and the eligible total then.
+// Returns the fewest units of this lot that keep the pledge covering after a round return, and the
+// eligible total then.
 fn fewest_to_keep(
   current: Lot,
   earlier: Ladder,
   later: Base,
   eligible: Cents,
   owed: Cents,
+  step: Step,
 ) -> (Units, Cents) {
-  claim is_search_result(result.0, result.1, current, earlier.held(), later, eligible, owed)
+  claim is_search_result(result.0, result.1, current, earlier.held(), later, eligible, owed, step)
 
   other_issuers = eligible - issuer_eligible(earlier, current, current.quantity, later)
-  kept = current.quantity.partition_point(units => {
+  fewest = current.quantity.partition_point(units => {
     other_issuers + issuer_eligible(earlier, current, units, later) < owed
   })
 
+  // Not one more unit can go, so the return is rounded down even if the next multiple is nearer.
+  kept = if fewest == 0 { 0 } else { fewest + (current.quantity - fewest) % step }
   after = other_issuers + issuer_eligible(earlier, current, kept, later)
-  prove kept == 0
-    or other_issuers + eligible_on(later, earlier.held(), current.with_quantity(kept - 1)) < owed
+  prove fewest == 0
+    or other_issuers + eligible_on(later, earlier.held(), current.with_quantity(fewest - 1)) < owed
   (kept, after)
 }
 

@@ -2,8 +2,8 @@ import ./limits { Limits }
 import ./money { one_cent }
 import ./pledges { Few }
 
-fn returns_from(lots: [Lot], issuer_limits: Limits, owed: Cents) -> Returns {
-  find(lots, pledges.assess(lots, issuer_limits), owed)
+fn returns_from(lots: [Lot], issuer_limits: Limits, owed: Cents, step: Step = 1) -> Returns {
+  find(lots, pledges.assess(lots, issuer_limits), owed, step)
 }
 
 fn one_fewer(lots: [Lot], at: Int) -> List<Lot> {
@@ -32,6 +32,30 @@ test "the returns are those of taking out a unit at a time" (
   expect found.eligible_after == pledges.eligible(left, issuer_limits)
 }
 
+test "each round return is the whole line, or else the largest multiple that leaves cover" (
+  drawn: List<(Few, Few)>,
+  drawn_limits: [u8; 3],
+  surplus: Few,
+  drawn_step: Few,
+) {
+  (lots, issuer_limits) =
+    (pledges.lots_from(drawn.first_items(12)), pledges.limits_from(drawn_limits))
+  (owed, step) = (max(pledges.eligible(lots, issuer_limits) - surplus * surplus, 0), drawn_step + 2)
+  var left = lots.sorted_by(each => whole - each.haircut)
+  for at in 0..left.size {
+    pledged = left[at].quantity
+    for returned in reverse 0..=pledged {
+      if returned < pledged and returned % step != 0 { continue }
+      left[at].quantity = pledged - returned
+      if pledges.eligible(left, issuer_limits) >= owed { break }
+    }
+  }
+
+  found = returns_from(lots, issuer_limits, owed, step)
+  expect found.lines.map(line => Lot { ..line.lot, quantity: line.kept }) == left
+  expect found.eligible_after == pledges.eligible(left, issuer_limits)
+}
+
 test "the excess of a line that had to stay takes the place of a later line's units" {
   dear = Lot { security: "A", issuer: "Acme", quantity: 1, price: 1000 * one_cent, haircut: 2000 }
   cheap = Lot { ..dear, security: "B", quantity: 500, price: one_cent, haircut: 1000 }
@@ -48,4 +72,13 @@ test "the largest line is split exactly" {
   owed = each(0, 1, most - 1, most)
   expect returns_from([bond], Map.of_pairs([("Acme", most)]), owed)
     == Returns { lines: [Return { lot: bond, kept: owed }], eligible_after: owed }
+}
+
+test "the largest line is rounded exactly, even by the largest step" {
+  most = Int.max_value()
+  bond = Lot { security: "A", issuer: "Acme", quantity: most, price: one_cent, haircut: 0 }
+  (owed, step, kept) =
+    each((1, 100, 7), (8, 100, 107), (1, most - 1, 1), (1, most, most), (0, most, 0))
+  expect returns_from([bond], Map.of_pairs([("Acme", most)]), owed, step)
+    == Returns { lines: [Return { lot: bond, kept }], eligible_after: kept }
 }

@@ -20,9 +20,11 @@ spec fn is_search_result(
   base: Base,
   eligible: Int,
   owed: Int,
+  step: Step,
 ) -> Bool {
   other_issuers = eligible - eligible_on(base, earlier, current)
   kept <= current.quantity
+    and is_round_return(current, kept, step)
     and after == other_issuers + eligible_on(base, earlier, current.with_quantity(kept))
     and (kept == current.quantity or after >= owed)
     and (kept == 0
@@ -96,6 +98,7 @@ proof fn search_answers_for_the_pledge(
   eligible: Int,
   after: Int,
   owed: Int,
+  step: Step,
 ) {
   require comes_between(left_of(earlier), line.lot, later),
     is_base_of(base, line.lot.issuer, later, issuers)
@@ -109,9 +112,10 @@ proof fn search_answers_for_the_pledge(
     base,
     eligible,
     owed,
+    step,
   )
   claim after == eligible_total(left_of(earlier + [line]) + later, issuers) and after >= owed
-  claim keeps_fewest(earlier, line, later, issuers, owed)
+  claim keeps_fewest(earlier, line, later, issuers, owed, step)
 
   left = left_of(earlier)
   total_by_base(left, line.lot, later, base, issuers)
@@ -136,9 +140,9 @@ proof fn search_answers_for_the_pledge(
 
 // One unit fewer fell short while the later lots were whole, and returning some of those adds
 // nothing.
-proof fn no_more_could_go(lines: [Return], issuers: Map<Text, Exposure>, owed: Int) {
+proof fn no_more_could_go(lines: [Return], issuers: Map<Text, Exposure>, owed: Int, step: Step) {
   require every at, line in lines {
-    keeps_fewest(lines[..at], line, lines.map(each => each.lot)[at + 1..], issuers, owed)
+    keeps_fewest(lines[..at], line, lines.map(each => each.lot)[at + 1..], issuers, owed, step)
   }
 
   spec left = left_of(lines)
