@@ -18,7 +18,7 @@ pub fn compare(owed: Cents, assessed: Assessment, positions: [Screened], step: S
       and returns.leave_just_enough(found, assessed.issuers, owed, step)
     :shortfall(amount, found) => amount > 0
       and amount == owed - assessed.total.eligible
-      and top_ups.are_top_ups(found, lot.lots_in(positions), assessed, owed)
+      and top_ups.are_top_ups(found, lot.lots_in(positions), assessed, owed, step)
   }
 
   proof lot.lots_agree_with_the_report(assessed, positions)
@@ -27,6 +27,6 @@ pub fn compare(owed: Cents, assessed: Assessment, positions: [Screened], step: S
   if eligible >= owed {
     :surplus(eligible - owed, returns.find(lots, assessed, owed, step))
   } else {
-    :shortfall(owed - eligible, top_ups.find(lots, assessed, owed))
+    :shortfall(owed - eligible, top_ups.find(lots, assessed, owed, step))
   }
 }

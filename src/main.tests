@@ -590,6 +590,61 @@ test "a return is never rounded up" with scenarios {
   )
 }
 
+test "top-ups are rounded" with scenarios {
+  expect_cover(
+    mixed_pledge,
+    "3000500.00",
+    1,
+    """
+      Owed: 3,000,500.00
+      Shortfall: 96,595.41
+
+      Any one of these would cover it:
+      Security  Issuer      Add
+      T-2031    Treasury    100
+      BOLT      Bolt      9,500
+      """,
+    round_to: "100",
+  )
+}
+
+test "a top-up is at least one step" with scenarios {
+  expect_cover(
+    mixed_pledge,
+    "2904000.00",
+    1,
+    """
+      Owed: 2,904,000.00
+      Shortfall: 95.41
+
+      Any one of these would cover it:
+      Security  Issuer    Add
+      T-2031    Treasury   25
+      BOLT      Bolt       25
+      """,
+    round_to: "25",
+  )
+}
+
+// 9,417 shares would cover, and the nearest hundred would leave a shortfall of 166.06.
+test "a top-up is never rounded down" with scenarios {
+  expect_cover(
+    mixed_pledge,
+    "3000000.00",
+    1,
+    """
+      Owed: 3,000,000.00
+      Shortfall: 96,095.41
+
+      Any one of these would cover it:
+      Security  Issuer      Add
+      T-2031    Treasury    100
+      BOLT      Bolt      9,500
+      """,
+    round_to: "100",
+  )
+}
+
 test "rounding to 1 changes nothing" with scenarios {
   with_sample(() => {
     for amount in ["2500000.00", "3000000.00"] {

@@ -3,7 +3,7 @@ part proofs/top_ups
 
 import ./assessment { Assessment }
 import ./ladder { Ladder }
-import ./lot { Lot, Units, eligible_total, held_by, is_assessment_of, market_value_of }
+import ./lot { Lot, Step, Units, eligible_total, held_by, is_assessment_of, market_value_of }
 import ./money { Cents, whole }
 import ./valuation { ExactHolding, exact_eligible }
 
@@ -22,16 +22,26 @@ pub spec fn would_cure(
   market_value_of(pledge) <= Int.max_value() and eligible_total(pledge, assessed.issuers) >= owed
 }
 
-// Whether this is the fewest units that would cure the shortfall, or none if no number would.
-spec fn is_fewest(found: Units?, like: Lot, lots: [Lot], assessed: Assessment, owed: Int) -> Bool {
+// Whether this is the least multiple of the step that would cure the shortfall, or none if no
+// multiple would.
+spec fn is_fewest(
+  found: Units?,
+  like: Lot,
+  lots: [Lot],
+  assessed: Assessment,
+  owed: Int,
+  step: Step,
+) -> Bool {
   if found is some(units) {
-    would_cure(like, units, lots, assessed, owed) and every fewer: Units {
-      if fewer < units {
+    units % step == 0 and would_cure(like, units, lots, assessed, owed) and every fewer: Units {
+      if fewer < units and fewer % step == 0 {
         eligible_total(lots + [like.with_quantity(fewer)], assessed.issuers) < owed
       }
     }
   } else {
-    every units: Units { not would_cure(like, units, lots, assessed, owed) }
+    every units: Units {
+      if units % step == 0 { not would_cure(like, units, lots, assessed, owed) }
+    }
   }
 }
 
@@ -44,27 +54,33 @@ spec fn first_lots(lots: [Lot]) -> [Lot] {
     + if earlier.any(each => each.security == last.security) { [] } else { [last] }
 }
 
-pub spec fn are_top_ups(found: [TopUp], lots: [Lot], assessed: Assessment, owed: Int) -> Bool {
-  (every each in found { is_fewest(each.units, each.lot, lots, assessed, owed) })
+pub spec fn are_top_ups(
+  found: [TopUp],
+  lots: [Lot],
+  assessed: Assessment,
+  owed: Int,
+  step: Step,
+) -> Bool {
+  (every each in found { is_fewest(each.units, each.lot, lots, assessed, owed, step) })
     and found.map(each => each.lot)
-      == first_lots(lots).filter(first => not is_fewest(none, first, lots, assessed, owed))
+      == first_lots(lots).filter(first => not is_fewest(none, first, lots, assessed, owed, step))
 }
 
-pub fn find(lots: [Lot], assessed: Assessment, owed: Cents) -> List<TopUp> {
+pub fn find(lots: [Lot], assessed: Assessment, owed: Cents, step: Step) -> List<TopUp> {
   proved require is_assessment_of(assessed, lots)
-  claim are_top_ups(result, lots, assessed, owed)
+  claim are_top_ups(result, lots, assessed, owed, step)
 
   ladders = ladders_by_issuer(lots)
   firsts = first_of_each_security(lots)
   var found = List<TopUp>()
   for at, first in firsts {
-    invariant every each in found { is_fewest(each.units, each.lot, lots, assessed, owed) }
+    invariant every each in found { is_fewest(each.units, each.lot, lots, assessed, owed, step) }
     invariant found.map(each => each.lot)
-      == firsts[..at].filter(each => not is_fewest(none, each, lots, assessed, owed))
+      == firsts[..at].filter(each => not is_fewest(none, each, lots, assessed, owed, step))
 
     pledged = ladders[first.issuer]
-    fewest = fewest_units(first, pledged, assessed, owed)
-    proof ladder_answers_for_the_pledge(fewest, first, pledged.held(), lots, assessed, owed)
+    fewest = fewest_units(first, pledged, assessed, owed, step)
+    proof ladder_answers_for_the_pledge(fewest, first, pledged.held(), lots, assessed, owed, step)
     if fewest is some(units) { found.push(TopUp { lot: first, units }) }
   }
 
@@ -109,8 +125,14 @@ fn first_of_each_security(lots: [Lot]) -> List<Lot> {
 }
 
 // `pledged` has the holdings of the lot's issuer.
-fn fewest_units(first: Lot, pledged: Ladder, assessed: Assessment, owed: Cents) -> Units? {
-  claim is_search_result(result, first, pledged.held(), assessed, owed)
+fn fewest_units(
+  first: Lot,
+  pledged: Ladder,
+  assessed: Assessment,
+  owed: Cents,
+  step: Step,
+) -> Units? {
+  claim is_search_result(result, first, pledged.held(), assessed, owed, step)
 
   exposure = assessed.issuers[first.issuer]
   other_issuers = assessed.total.eligible - exposure.valuation.eligible
@@ -126,13 +148,15 @@ fn fewest_units(first: Lot, pledged: Ladder, assessed: Assessment, owed: Cents) 
     )
   }
 
-  // With any more, the pledge's market value would be too large to count.
-  most = first.units_within(Int.max_value() - assessed.total.market_value)
+  // With another step, the pledge's market value would be too large to count.
+  most = first.units_within(Int.max_value() - assessed.total.market_value) / step * step
   if pledged.worth_with(first.holding(most), exposure.limit) < needed { return none }
   fewest =
     most.partition_point(units => pledged.worth_with(first.holding(units), exposure.limit) < needed)
   prove is_countable(first, fewest, assessed)
   prove total_with(first, fewest, pledged.held(), assessed) >= owed
   prove fewest == 0 or total_with(first, fewest - 1, pledged.held(), assessed) < owed
-  fewest
+
+  // No fewer would cover, so it's rounded up even if the multiple below is nearer.
+  fewest.round_up(step)
 }

@@ -20,15 +20,19 @@ spec fn is_search_result(
   held: [ExactHolding],
   assessed: Assessment,
   owed: Int,
+  step: Step,
 ) -> Bool {
   if found is some(units) {
-    is_countable(like, units, assessed)
-      and total_with(like, units, held, assessed) >= owed
-      and (units == 0 or total_with(like, units - 1, held, assessed) < owed)
+    units % step == 0 and is_countable(like, units, assessed) and any fewest: Units {
+      fewest <= units < fewest + step
+        and total_with(like, fewest, held, assessed) >= owed
+        and (fewest == 0 or total_with(like, fewest - 1, held, assessed) < owed)
+    }
   } else {
     any most: Units {
-      total_with(like, most, held, assessed) < owed
-        and every units: Units { units <= most or not is_countable(like, units, assessed) }
+      total_with(like, most, held, assessed) < owed and every units: Units {
+        units <= most or units % step != 0 or not is_countable(like, units, assessed)
+      }
     }
   }
 }
@@ -88,13 +92,14 @@ proof fn ladder_answers_for_the_pledge(
   lots: [Lot],
   assessed: Assessment,
   owed: Int,
+  step: Step,
 ) {
   require is_assessment_of(assessed, lots),
     lots.has(like),
     is_permutation(held, held_by(like.issuer, lots))
-  require is_search_result(found, like, held, assessed, owed)
-  claim is_fewest(found, like, lots, assessed, owed)
-  claim is_fewest(none, like, lots, assessed, owed) == (found is none)
+  require is_search_result(found, like, held, assessed, owed, step)
+  claim is_fewest(found, like, lots, assessed, owed, step)
+  claim is_fewest(none, like, lots, assessed, owed, step) == (found is none)
 
   if found is some(units) {
     total_with_is_the_total(like, units, held, lots, assessed)
@@ -105,7 +110,7 @@ proof fn ladder_answers_for_the_pledge(
     prove every most: Units {
       if total_with(like, most, held, assessed) < owed
           and every units: Units { units <= most or not is_countable(like, units, assessed) } {
-        is_fewest(none, like, lots, assessed, owed)
+        is_fewest(none, like, lots, assessed, owed, step)
       }
     } by {
       fewer_fall_short(like, most, held, lots, assessed, owed)
