@@ -48,5 +48,28 @@ class LargePledge(unittest.TestCase):
         self.assertGreaterEqual(eligible(LINES + [line._replace(quantity=number(units))]), owed)
         self.assertLess(eligible(LINES + [line._replace(quantity=number(units) - 1)]), owed)
 
+    def test_round_returns(self):
+        owed, step = 66 * 10**15, 10**6
+        code, part, _ = run_part(COMMAND, owed, step)
+        rows = [row.split() for row in part[5:-1]]
+        self.assertEqual([row for row in rows if row[3] != row[2] and number(row[3]) % step], [])
+
+        returned = {security: number(units) for security, _, _, units in rows}
+        after = eligible([each._replace(quantity=each.quantity - returned.get(each.security, 0)) for each in LINES])
+        self.assertEqual((code, part[-1]), (0, f"Eligible after returns: {money(after)}"))
+        self.assertGreaterEqual(after, owed)
+
+    def test_round_top_ups(self):
+        owed, step = 67 * 10**15, 10**6
+        code, part, _ = run_part(COMMAND, owed, step)
+        self.assertEqual(code, 1)
+        rows = [row.split() for row in part[5:]]
+        self.assertEqual([row for row in rows if number(row[2]) % step], [])
+
+        security, _, units = rows[-1]
+        line = LINES[int(security[1:])]
+        self.assertGreaterEqual(eligible(LINES + [line._replace(quantity=number(units))]), owed)
+        self.assertLess(eligible(LINES + [line._replace(quantity=number(units) - step)]), owed)
+
 
 unittest.main()

@@ -1,5 +1,5 @@
 #!/usr/bin/env python3
-"""Compares what the built program, $PROGRAM, says about --owed with a plain model of the rules.
+"""Compares what the built program, $PROGRAM, says about --owed and --round-to with a plain model of the rules.
 
 The model values the whole pledge afresh for every quantity that it tries.
 """
@@ -27,7 +27,12 @@ def with_quantity(positions, at, quantity):
     return positions[:at] + [positions[at]._replace(quantity=quantity)] + positions[at + 1:]
 
 
-def model_part(bands, limits, positions, owed):
+def nearest(units, step):
+    """A half goes up."""
+    return (2 * units + step) // (2 * step) * step
+
+
+def model_part(bands, limits, positions, owed, step=1):
     """Returns the exit code, and the lines of the new part with single spaces."""
     def covers(pledge):
         return total(bands, limits, pledge)[1] >= owed
@@ -39,6 +44,11 @@ def model_part(bands, limits, positions, owed):
         left = sorted(counted, key=lambda each: -each.haircut)
         for at, each in enumerate(list(left)):
             kept = bisect_left(range(each.quantity), True, key=lambda units: covers(with_quantity(left, at, units)))
+            if kept > 0:
+                returned = nearest(each.quantity - kept, step)
+                if returned > each.quantity or not covers(with_quantity(left, at, each.quantity - returned)):
+                    returned -= step  # Rule 11 in NOTES.md comes first.
+                kept = each.quantity - returned
             left = with_quantity(left, at, kept)
             if kept < each.quantity:
                 rows.append(f"{each.security} {each.issuer} {each.quantity:,} {each.quantity - kept:,}")
@@ -49,6 +59,9 @@ def model_part(bands, limits, positions, owed):
 
     for each in {each.security: each for each in counted}.values():
         units = bisect_left(range(MOST), True, key=lambda units: covers(counted + [each._replace(quantity=units)]))
+        units = max(nearest(units, step), step)
+        if not covers(counted + [each._replace(quantity=units)]):
+            units += step  # Rule 12 in NOTES.md comes first.
         market_value, eligible = total(bands, limits, counted + [each._replace(quantity=units)])
         if eligible >= owed and market_value <= MOST:
             rows.append(f"{each.security} {each.issuer} {units:,}")
@@ -57,9 +70,10 @@ def model_part(bands, limits, positions, owed):
                *(table if rows else ["No pledged security would cover it alone."])]
 
 
-def run_part(command, owed):
+def run_part(command, owed, step=None):
     """Returns what `model_part` does, and the report above the new part."""
-    done = subprocess.run([*command, "--owed", money(owed).replace(",", "")], capture_output=True, text=True, timeout=60)
+    options = ["--owed", money(owed).replace(",", ""), *(["--round-to", str(step)] if step else [])]
+    done = subprocess.run([*command, *options], capture_output=True, text=True, timeout=60)
     report, start, rest = done.stdout.partition("\nOwed: ")
     return done.returncode, [" ".join(line.split()) for line in (start[1:] + rest).splitlines()], report
 
@@ -81,6 +95,11 @@ class OwedModel(unittest.TestCase):
                          eligible + 1 + rng.randint(0, eligible // rng.choice([3, 100]))]:
                 with self.subTest(seed=seed, owed=owed):
                     self.assertEqual(run_part(command, owed), (*model_part(bands, limits, positions, owed), report))
+
+                step = [1, 2, 7, 25, 100, 1000, 10**15][seed % 7]
+                with self.subTest(seed=seed, owed=owed, step=step):
+                    self.assertEqual(run_part(command, owed, step),
+                                     (*model_part(bands, limits, positions, owed, step), report))
 
 
 if __name__ == "__main__":
