@@ -21,12 +21,25 @@ pub fn compare(owed: Cents, assessed: Assessment, positions: [Screened], step: S
       and top_ups.are_top_ups(found, lot.lots_in(positions), assessed, owed, step)
   }
 
+  // However it's rounded, the desk is never told to do something that leaves it short.
+  claim if result is :surplus(_, found) {
+    lot.eligible_total(returns.left_of(found.lines), assessed.issuers) >= owed
+  }
+
+  claim if result is :shortfall(_, found) {
+    every each in found {
+      each.units >= step
+        and top_ups.would_cure(each.lot, each.units, lot.lots_in(positions), assessed, owed)
+    }
+  }
+
   proof lot.lots_agree_with_the_report(assessed, positions)
   eligible = assessed.total.eligible
   lots = lot.counted_lots(positions)
   if eligible >= owed {
     :surplus(eligible - owed, returns.find(lots, assessed, owed, step))
   } else {
+    proof lot.empty_lots_add_nothing(lots, assessed.issuers)
     :shortfall(owed - eligible, top_ups.find(lots, assessed, owed, step))
   }
 }

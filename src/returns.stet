@@ -17,7 +17,9 @@ pub data Returns { lines: List<Return>, eligible_after: Cents }
 // haircuts.
 data Base { worth: i128, room: Cents }
 
-spec fn left_of(lines: [Return]) -> [Lot] { lines.map(line => line.lot.with_quantity(line.kept)) }
+pub spec fn left_of(lines: [Return]) -> [Lot] {
+  lines.map(line => line.lot.with_quantity(line.kept))
+}
 
 // Whether keeping this many units returns the whole lot, or else a multiple of the step.
 spec fn is_round_return(pledged: Lot, kept: Int, step: Step) -> Bool {
@@ -139,12 +141,22 @@ fn fewest_to_keep(
     other_issuers + issuer_eligible(earlier, current, units, later) < owed
   })
 
-  // Not one more unit can go, so the return is rounded down even if the next multiple is nearer.
-  kept = if fewest == 0 { 0 } else { fewest + (current.quantity - fewest) % step }
-  after = other_issuers + issuer_eligible(earlier, current, kept, later)
   prove fewest == 0
     or other_issuers + eligible_on(later, earlier.held(), current.with_quantity(fewest - 1)) < owed
+  prove fewest == current.quantity
+    or other_issuers + eligible_on(later, earlier.held(), current.with_quantity(fewest)) >= owed
+  prove search_ends_at(fewest, current, earlier.held(), later, eligible, owed)
+  kept = round_kept(current, fewest, step)
+  after = other_issuers + issuer_eligible(earlier, current, kept, later)
   (kept, after)
+}
+
+// Not one more unit could go, so a return is rounded down even if the multiple above is nearer.
+fn round_kept(current: Lot, fewest: Units, step: Step) -> Units {
+  require fewest <= current.quantity
+  claim is_next_round(result, fewest, current, step)
+
+  if fewest == 0 { 0 } else { fewest + (current.quantity - fewest) % step }
 }
 
 // The issuer's eligible value with this many units of a lot, what was kept of its earlier lots, and

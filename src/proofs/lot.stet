@@ -43,6 +43,20 @@ pub proof fn other_issuers_stay(
   }
 }
 
+pub proof fn empty_lots_add_nothing(lots: [Lot], issuers: Map<Text, Exposure>) {
+  claim every like: Lot {
+    eligible_total(lots + [like.with_quantity(0)], issuers) == eligible_total(lots, issuers)
+  } by {
+    empty = like.with_quantity(0)
+    prove every entry in issuers.entry_list() {
+      eligible_for(entry.key, lots + [empty], entry.value.limit)
+        == eligible_for(entry.key, lots, entry.value.limit)
+    } by {
+      ladder.extra_gets_what_is_left(held_by(entry.key, lots), empty.exact(), entry.value.limit, 0)
+    }
+  }
+}
+
 // Whether these are the same lots, with no more units of any.
 pub spec fn is_part_of(less: [Lot], more: [Lot]) -> Bool {
   less.size == more.size and every i in 0..less.size {

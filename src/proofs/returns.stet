@@ -12,6 +12,30 @@ spec fn eligible_on(base: Base, earlier: [ExactHolding], current: Lot) -> Int {
 }
 
 // All that a binary search shows, which is only about the numbers beside the place where it ends.
+spec fn search_ends_at(
+  fewest: Units,
+  current: Lot,
+  earlier: [ExactHolding],
+  base: Base,
+  eligible: Int,
+  owed: Int,
+) -> Bool {
+  other_issuers = eligible - eligible_on(base, earlier, current)
+  (fewest == current.quantity
+      or other_issuers + eligible_on(base, earlier, current.with_quantity(fewest)) >= owed)
+    and (fewest == 0
+      or other_issuers + eligible_on(base, earlier, current.with_quantity(fewest - 1)) < owed)
+}
+
+// Whether this is the first number from `fewest` on that makes a round return.
+spec fn is_next_round(kept: Units, fewest: Units, current: Lot, step: Step) -> Bool {
+  fewest <= kept <= current.quantity
+    and is_round_return(current, kept, step)
+    and every fewer: Units {
+      if fewest <= fewer < kept { not is_round_return(current, fewer, step) }
+    }
+}
+
 spec fn is_search_result(
   kept: Units,
   after: Int,
@@ -23,12 +47,11 @@ spec fn is_search_result(
   step: Step,
 ) -> Bool {
   other_issuers = eligible - eligible_on(base, earlier, current)
-  kept <= current.quantity
-    and is_round_return(current, kept, step)
-    and after == other_issuers + eligible_on(base, earlier, current.with_quantity(kept))
-    and (kept == current.quantity or after >= owed)
-    and (kept == 0
-      or other_issuers + eligible_on(base, earlier, current.with_quantity(kept - 1)) < owed)
+  after == other_issuers + eligible_on(base, earlier, current.with_quantity(kept))
+    and any fewest: Units {
+      search_ends_at(fewest, current, earlier, base, eligible, owed)
+        and is_next_round(kept, fewest, current, step)
+    }
 }
 
 proof fn later_lots_fill_first(
@@ -89,6 +112,38 @@ proof fn total_by_base(
   later_lots_fill_first(higher, current, later, issuers[current.issuer].limit, base.room)
 }
 
+// The total never falls as a lot grows, so it covers from where the search ends, and not before.
+proof fn search_finds_the_boundary(
+  fewest: Units,
+  earlier: [Lot],
+  current: Lot,
+  later: [Lot],
+  base: Base,
+  issuers: Map<Text, Exposure>,
+  eligible: Int,
+  owed: Int,
+) {
+  require comes_between(earlier, current, later), is_base_of(base, current.issuer, later, issuers)
+  require eligible == eligible_total(earlier + [current] + later, issuers), eligible >= owed
+  require search_ends_at(fewest, current, held_by(current.issuer, earlier), base, eligible, owed)
+  claim every units: Units {
+    (eligible_total(earlier + [current.with_quantity(units)] + later, issuers) >= owed)
+      == (units >= fewest)
+  } by {
+    tried = earlier + [current.with_quantity(units)] + later
+    total_by_base(earlier, current, later, base, issuers)
+    if units >= fewest {
+      enough = current.with_quantity(fewest)
+      total_by_base(earlier, enough, later, base, issuers)
+      lot.eligible_total_grows(earlier + [enough] + later, tried, issuers)
+    } else {
+      short = current.with_quantity(fewest - 1)
+      total_by_base(earlier, short, later, base, issuers)
+      lot.eligible_total_grows(tried, earlier + [short] + later, issuers)
+    }
+  }
+}
+
 proof fn search_answers_for_the_pledge(
   earlier: [Return],
   line: Return,
@@ -121,24 +176,22 @@ proof fn search_answers_for_the_pledge(
   total_by_base(left, line.lot, later, base, issuers)
   total_by_base(left, line.lot.with_quantity(line.kept), later, base, issuers)
   prove left_of(earlier + [line]) == left + [line.lot.with_quantity(line.kept)]
-  if line.kept > 0 {
-    short = line.lot.with_quantity(line.kept - 1)
-    total_by_base(left, short, later, base, issuers)
-    prove every fewer: Units {
-      if fewer < line.kept {
-        eligible_total(left + [line.lot.with_quantity(fewer)] + later, issuers) < owed
-      }
-    } by {
-      lot.eligible_total_grows(
-        left + [line.lot.with_quantity(fewer)] + later,
-        left + [short] + later,
-        issuers,
-      )
+  prove every fewest: Units {
+    if search_ends_at(fewest, line.lot, held_by(line.lot.issuer, left), base, eligible, owed)
+        and is_next_round(line.kept, fewest, line.lot, step) {
+      keeps_fewest(earlier, line, later, issuers, owed, step)
     }
+  } by {
+    search_finds_the_boundary(fewest, left, line.lot, later, base, issuers, eligible, owed)
   }
 }
 
-// One unit fewer fell short while the later lots were whole, and returning some of those adds
+proof fn another_step_is_round(line: Return, step: Step) {
+  require line.kept <= line.lot.quantity, is_round_return(line.lot, line.kept, step)
+  claim is_round_return(line.lot, max(line.kept - step, 0), step)
+}
+
+// One step fewer fell short while the later lots were whole, and returning some of those adds
 // nothing.
 proof fn no_more_could_go(lines: [Return], issuers: Map<Text, Exposure>, owed: Int, step: Step) {
   require every at, line in lines {
@@ -148,10 +201,12 @@ proof fn no_more_could_go(lines: [Return], issuers: Map<Text, Exposure>, owed: I
   spec left = left_of(lines)
   claim every at, each in left {
     if each.quantity > 0 {
-      eligible_total(left.with_item_at(at, each.with_quantity(each.quantity - 1)), issuers) < owed
+      less = each.with_quantity(max(each.quantity - step, 0))
+      eligible_total(left.with_item_at(at, less), issuers) < owed
     }
   } by {
-    short = lines[at].lot.with_quantity(lines[at].kept - 1)
+    another_step_is_round(lines[at], step)
+    short = lines[at].lot.with_quantity(max(lines[at].kept - step, 0))
     then = left_of(lines[..at]) + [short] + lines.map(line => line.lot)[at + 1..]
 
     // This was the pledge when the line's turn came, and the rule found it short.

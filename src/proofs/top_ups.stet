@@ -85,6 +85,13 @@ proof fn fewer_fall_short(
   }
 }
 
+proof fn multiples_are_a_step_apart(units: Units, step: Step) {
+  require units % step == 0
+  claim every fewer: Units {
+    if fewer < units and fewer % step == 0 { fewer + step <= units }
+  }
+}
+
 proof fn ladder_answers_for_the_pledge(
   found: Units?,
   like: Lot,
@@ -102,14 +109,29 @@ proof fn ladder_answers_for_the_pledge(
   claim is_fewest(none, like, lots, assessed, owed, step) == (found is none)
 
   if found is some(units) {
-    total_with_is_the_total(like, units, held, lots, assessed)
-    if units > 0 {
-      fewer_fall_short(like, units - 1, held, lots, assessed, owed)
+    prove every fewest: Units {
+      if fewest <= units < fewest + step
+          and total_with(like, fewest, held, assessed) >= owed
+          and (fewest == 0 or total_with(like, fewest - 1, held, assessed) < owed) {
+        is_fewest(found, like, lots, assessed, owed, step)
+      }
+    } by {
+      total_with_is_the_total(like, fewest, held, lots, assessed)
+      lot.eligible_total_grows(
+        lots + [like.with_quantity(fewest)],
+        lots + [like.with_quantity(units)],
+        assessed.issuers,
+      )
+      multiples_are_a_step_apart(units, step)
+      if fewest > 0 {
+        fewer_fall_short(like, fewest - 1, held, lots, assessed, owed)
+      }
     }
   } else {
     prove every most: Units {
-      if total_with(like, most, held, assessed) < owed
-          and every units: Units { units <= most or not is_countable(like, units, assessed) } {
+      if total_with(like, most, held, assessed) < owed and every units: Units {
+        units <= most or units % step != 0 or not is_countable(like, units, assessed)
+      } {
         is_fewest(none, like, lots, assessed, owed, step)
       }
     } by {
