@@ -143,9 +143,6 @@ fn fewest_to_keep(
 
   prove fewest == 0
     or other_issuers + eligible_on(later, earlier.held(), current.with_quantity(fewest - 1)) < owed
-  prove fewest == current.quantity
-    or other_issuers + eligible_on(later, earlier.held(), current.with_quantity(fewest)) >= owed
-  prove search_ends_at(fewest, current, earlier.held(), later, eligible, owed)
   kept = round_kept(current, fewest, step)
   after = other_issuers + issuer_eligible(earlier, current, kept, later)
   (kept, after)

@@ -74,6 +74,7 @@ pub fn find(lots: [Lot], assessed: Assessment, owed: Cents, step: Step) -> List<
   firsts = first_of_each_security(lots)
   var found = List<TopUp>()
   for at, first in firsts {
+    // Each top-up so far has the right number, and no security so far was wrongly left out.
     invariant every each in found { is_fewest(each.units, each.lot, lots, assessed, owed, step) }
     invariant found.map(each => each.lot)
       == firsts[..at].filter(each => not is_fewest(none, each, lots, assessed, owed, step))

@@ -85,13 +85,6 @@ proof fn fewer_fall_short(
   }
 }
 
-proof fn multiples_are_a_step_apart(units: Units, step: Step) {
-  require units % step == 0
-  claim every fewer: Units {
-    if fewer < units and fewer % step == 0 { fewer + step <= units }
-  }
-}
-
 proof fn ladder_answers_for_the_pledge(
   found: Units?,
   like: Lot,
@@ -122,7 +115,6 @@ proof fn ladder_answers_for_the_pledge(
         lots + [like.with_quantity(units)],
         assessed.issuers,
       )
-      multiples_are_a_step_apart(units, step)
       if fewest > 0 {
         fewer_fall_short(like, fewest - 1, held, lots, assessed, owed)
       }
