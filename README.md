@@ -67,6 +67,30 @@ would do, it says "No pledged security would cover it alone."
 
 A rejected position is in neither list. It may only be missing today's price, so the desk decides.
 
+### In round numbers
+
+`--round-to N` gives the numbers under "Return" and "Add" in multiples of N, a whole number from 1 up.
+It needs `--owed`. With `--owed 2500000.00 --round-to 100`, the sample's report ends:
+
+    All of these can be returned:
+    Security   Issuer  Pledged  Return
+    ACME       Acme      6,000   6,000
+    BOLT       Bolt        333     333
+    ACME-2030  Acme      1,200     600
+    Eligible after returns: 2,520,506.25
+
+A line that can go back whole still does, odd units and all. One that rounds to 0 has no row, and a
+later line may use the surplus that rounding leaves. With `--owed 3000000.00 --round-to 100`, it ends:
+
+    Any one of these would cover it:
+    Security  Issuer      Add
+    T-2031    Treasury    100
+    BOLT      Bolt      9,500
+
+**A return is always rounded down and a top-up up, even if the other multiple is nearer,** because
+that one would leave the pledge short. Here 9,417 shares are needed, so 9,400 wouldn't do. A security is
+left out if its rounded number would make the amounts too large to count.
+
 ## The files
 
 All are UTF-8 CSV with a header, and all amounts are in one currency. Other columns are ignored.
@@ -128,16 +152,17 @@ libraries, and don't say that the program never crashes. `stet prove --list-clai
 **Returns and top-ups**
 
 Each of these values the changed pledge afresh, by the same rules as above, with today's prices and
-haircuts.
+haircuts. N is the number after `--round-to`, or 1 without it.
 - There's a surplus just if the eligible total is at least what's owed, and the surplus or shortfall is
   the difference.
 - The counted lines are taken by haircut, highest first, and equal ones in the pledge's order. Each
-  returns the most units that leave the pledge covering, with the earlier returns gone.
-- After all the returns, what's left covers, and wouldn't with one unit fewer on any counted line.
-  "Eligible after returns" is its eligible total.
-- Each top-up covers by itself and can be counted, and no fewer units would cover. A security with a
-  counted line is left out just if no number would do. The others are listed once, in the order of
-  their first counted lines.
+  goes back whole if that leaves the pledge covering, with the earlier returns gone. Otherwise it
+  returns the largest multiple of N that does, and never more than it holds.
+- After all the returns, what's left covers. It wouldn't if any counted line gave up N more units, or
+  all the rest. "Eligible after returns" is its eligible total.
+- Each top-up is a multiple of N, and at least N. It covers by itself and can be counted, and no smaller
+  multiple would cover. A security with a counted line is left out just if no multiple would do. The
+  others are listed once, in the order of their first counted lines.
 - No rejected position is in either list.
 
 **The report**
@@ -167,7 +192,7 @@ haircuts.
 ## What's only tested
 
 - Reading the command line, and turning a file's text into rows. That includes which rows are invalid,
-  and which amounts `--owed` takes.
+  which amounts `--owed` takes, which numbers `--round-to` takes, and that it needs `--owed`.
 - All of the Python code: which files it reads, which it refuses as cut off or as not ordinary files,
   what they say that a security is, which securities it can't price, and its cutting of prices to
   eight places. So is the fact that the folder it's handed is the folder of prices.
@@ -182,4 +207,5 @@ whatever spaces are around their cells, and test/growth.py tries large inputs of
 test/faulty_python.py tries the guard and the sandbox on Python code that misbehaves.
 test/pricer_test.py cuts a price file at every byte, and test/file_kinds.py puts pipes, devices and
 links among the prices. test/owed_model.py compares the returns and top-ups with a plain model's, and
-test/owed_large.py tries them on 100,000 lines of one issuer, with billions of units on each.
+test/owed_large.py tries them on 100,000 lines of one issuer, with billions of units on each. Both
+do so with and without `--round-to`.
