@@ -159,7 +159,7 @@ haircuts. N is the number after `--round-to`, or 1 without it.
   goes back whole if that leaves the pledge covering, with the earlier returns gone. Otherwise it
   returns the largest multiple of N that does, and never more than it holds.
 - After all the returns, what's left covers. It wouldn't if any counted line gave up N more units, or
-  all the rest. "Eligible after returns" is its eligible total.
+  all the rest if that's fewer. "Eligible after returns" is its eligible total.
 - Each top-up is a multiple of N, and at least N. It covers by itself and can be counted, and no smaller
   multiple would cover. A security with a counted line is left out just if no multiple would do. The
   others are listed once, in the order of their first counted lines.
