@@ -120,22 +120,25 @@ other three files may end without one.
 
 ## What's proved
 
-The proofs run from the rows that are read from the schedule, the limits and the pledge, and from
-Python's answers, to the cells of the report that's printed. They assume the claims of Stet's own
+The proofs start from Python's answers and the rows of the schedule, the limits and the pledge, once
+those have been read. They end at the cells of the printed report. They assume the claims of Stet's own
 libraries, and don't say that the program never crashes. `stet prove --list-claims` lists them.
 
+A position is *counted* if it isn't rejected. An amount is *too large* if it's over
+92,233,720,368,547,758.07.
+
 **The files**
-- The bands, limits and positions that are used are just those in the rows of the files that were
-  named. Each row gives its own band or limit, and nothing else has one.
-- Once a file's rows are read, it's refused just if it gives two bands or two limits for one thing,
-  or if the lots of a security differ in issuer, asset class or rating.
+- The bands, limits and positions that are used are exactly those in the files that you named.
+- A file whose rows are valid is refused if it gives two bands or two limits for one thing, or if the
+  lots of a security differ in issuer, asset class or rating. Otherwise it's accepted.
 
 **Each position**
-- Every position in the pledge is either counted or rejected, once. It's rejected just if one of the
-  reasons in NOTES.md applies, and then for the first of them, going by Python's answer about that
-  security for the day that was named.
-- No position counts under an issuer, asset class or rating that differs from one in that answer.
-  Finding those in the price files is only tested.
+- Every position in the pledge is either counted or rejected, once. It's judged by Python's answer about
+  its security, for the day that you named.
+- It's rejected for the first of the reasons in NOTES.md that applies, and counted if none does. The
+  words, figures and names that the report prints for that reason are only tested.
+- No position counts under an issuer, asset class or rating that Python's answer contradicts. Finding
+  those in the price files is only tested.
 - A counted position's market value is its quantity times the price that came back from Python,
   rounded down to a cent. That price is at least a cent, and the haircut is the one that came with it.
 
@@ -145,40 +148,41 @@ libraries, and don't say that the program never crashes. `stet prove --list-clai
 - Its eligible value is exactly what remains after the excess is taken from the highest haircuts, with
   each part haircut at its own rate, and the sum rounded down to a cent. That's never more than its
   limit, or than its whole market value after haircuts.
-- Another counted position, or more market value in one, never lowers its eligible value, as long as
-  the amounts can be counted. The order of its positions changes no amount.
-- Rounding market values down never makes more eligible than the exact ones would.
+- Another counted position, or more market value in one, never lowers its eligible value, unless the
+  amounts get too large. The order of its positions changes no amount.
+- Its eligible value is never more than it would be if market values weren't rounded.
 
 **Returns and top-ups**
 
 Each of these values the changed pledge afresh, by the same rules as above, with today's prices and
 haircuts. N is the number after `--round-to`, or 1 without it.
-- There's a surplus just if the eligible total is at least what's owed, and the surplus or shortfall is
-  the difference.
+- There's a surplus if the eligible total is at least what's owed, and otherwise a shortfall. Its amount
+  is the difference.
 - The counted lines are taken by haircut, highest first, and equal ones in the pledge's order. Each
   goes back whole if that leaves the pledge covering, with the earlier returns gone. Otherwise it
   returns the largest multiple of N that does, and never more than it holds.
 - After all the returns, what's left covers. It wouldn't if any counted line gave up N more units, or
   all the rest if that's fewer. "Eligible after returns" is its eligible total.
-- Each top-up is a multiple of N, and at least N. It covers by itself and can be counted, and no smaller
-  multiple would cover. A security with a counted line is left out just if no multiple would do. The
-  others are listed once, in the order of their first counted lines.
+- Each top-up is the smallest multiple of N that covers by itself, as one new line, and is at least N.
+- Each security with a counted line has one top-up, in the order of their first counted lines. It's left
+  out only if no multiple would cover without making the total market value too large.
 - No rejected position is in either list.
 
 **The report**
 - Each of the total's four amounts is the sum of the issuers'. Its market value is that of all the
-  counted positions, and the valuation fails just if that's too large to count.
+  counted positions. If that's too large, nothing is valued.
 - There's one row for each issuer that has a counted position, and then the total. Each limit and
   amount is written to the cent, in the cell below its own heading.
 - Every rejected position has one row, in the pledge's order, and no other position has any. The
   count above them is right.
 - `--owed` only adds a part at the end. That has what's owed, the surplus or shortfall, and one row for
   each line that returns something or each top-up, with each number below its own heading.
-- Each of those rows is laid out once and in order, however long its names are. That takes it on
-  trust that Stet's `unicode.format_table` gives one line for each row, which is only tested.
-- A valuation exits with 0 or 1 only once that report has been printed, and with 1 just for a
-  shortfall. A pledge is refused only if a file can't be read or is refused, Python can't load the
-  day's prices, or the total is too large.
+- Every row is printed once and in order, however long its names are. This assumes that Stet's
+  `unicode.format_table` gives one line for each row, which is only tested.
+- A valuation exits with 0 or 1 only once the whole report has been printed. It's 1 for a shortfall, and
+  otherwise 0.
+- With valid options, a pledge is refused only if a file can't be read or is refused, Python can't load
+  the day's prices, or the total is too large.
 
 ## What's checked as it runs
 
