@@ -45,3 +45,49 @@ Each was seen in the built program. None breaks a rule in SPEC.md, README.md or 
    The report does say "Owed: 500.00".
 6. **A price file that's a link to a file outside the folder stops the run,** with 2 and just "Permission
    denied". That's the sandbox at work, but README.md's "The files" reads as if any link to a file will do.
+
+## 2027-01-07, a second review, at d2574b0
+
+**No bug found.** This one looked where the first didn't, and adds five gaps to its six.
+
+### What was tried
+- Following the advice: 400 random pledges, with N of 1, 7, 100 or 1,000. The 258 lists of returns and
+  104 top-ups were each applied and run again. Every pledge then covered, even with its lots merged or
+  the top-up put on an old line. After returns, the total was as promised, and nothing more could go.
+- Trouble during a run: Python killed, paused for 12 s or short of memory, the program sent signals, the
+  price file replaced or emptied, a slow non-blocking reader, and 24 runs at once. Each gave the whole
+  report or none, and no process was left behind. A killed Python exits with 101, which README.md gives
+  only for a wrongly marked haircut.
+- The surroundings: no environment, other locales and time zones, Python files planted in the working
+  and price folders, the program moved or started through a link, and paths with `..` after a link.
+- Cells: about 70 spellings of quantities, limits, bands, prices and haircuts. Names with NULs, line
+  breaks, escapes, invisible characters or accents spelled two ways. One file used as all four.
+- Shapes: 200,000 rows with a space before each cell, 100,000 columns, a million blank rows, 200,000
+  bands and limits, and a name of 40 MB. None took over 6 s.
+
+### For the owner to decide
+Each was seen in the built program, and none breaks a rule in SPEC.md, README.md or NOTES.md. Unless it
+says otherwise, B1 and B2 are Acme's bonds at 100.00 and 500 bp, and Acme's limit is 1,000,000.00.
+
+7. **A pledge's rows that are there twice count twice,** since NOTES.md takes them for lots. 1,000 of B1
+   are 55,000.00 short of 150,000.00 owed. Paste the row again, and the report says to return 421, with
+   no warning that two rows are the same. Real lots can be alike, so refusing them may be wrong.
+8. **With no `issuer` column in the prices, a pledge can get round a limit,** as README.md warns. The
+   sample's feeds have none, and the report doesn't say which issuers were taken on trust. Give Acme and
+   Bolt limits of 100,000.00, and pledge 1,000 each of B1 and B2 against 150,000.00. That's 55,000.00
+   short. Write Bolt as B2's issuer, and the report says to return 421 of B1.
+9. **A quote can be hidden, or a position lost, by text that looks harmless.**
+   - Two ditto marks (`"`) in a hand-written last column of notes make one cell of all that's between
+     them, which is valid CSV. Pledge 1,000, 2,000 and 3,000 of B1, with dittos on the last two rows. The
+     third row vanishes, and the report says "Rejected: 0 of 2 positions". A surplus of 170,000.00 over
+     400,000.00 owed becomes a shortfall of 115,000.00.
+   - In a price file, the same marks can swallow `B1,10.00,500`. Then 1,000 of B1 are worth 95,000.00 by
+     the other quote, where the two together reject it.
+   - A zero-width space after that row's `B1`, or a byte-order mark before it, has the same result. It
+     makes the row another security's.
+10. **A price file's `date` or `currency` column is ignored,** like any other. In 2027-01-07.csv, a row
+    that's dated 2026-12-01, or priced in JPY, counts as 100.00 of the desk's money today. NOTES.md's
+    "Another day's prices never stand in" goes only by the file's name.
+11. **An option that's given twice drops the first value without a warning,** as NOTES.md says. With
+    `--prices p --prices q`, B1 counts at q's 100.00 though p says 10.00. With `--owed 90000 --owed 20000`
+    for two loans, it says to return 789 of 1,000 B1, where the two together are 15,000.00 short.
