@@ -314,6 +314,31 @@ test "a price file that's cut off inside its last haircut isn't believed" with s
   })
 }
 
+test "ditto marks don't make a position vanish" with scenarios {
+  with_sample(() => {
+    write_file(
+      "pledge",
+      """
+        security,issuer,asset_class,rating,quantity,note
+        B1,Acme,corporate,A,1000,from Monday
+        B1,Acme,corporate,A,2000,"
+        B1,Acme,corporate,A,3000,"
+
+        """,
+    )
+    expect check(owed: "400000.00") == refusal("pledge: a cell holds a line break, on line 3")
+  })
+}
+
+test "ditto marks don't hide a quote that disagrees" with scenarios {
+  with_sample(() => {
+    write_pledge(["B1,Acme,corporate,A,1000"])
+    expect check(prices: "ditto-marks") == refusal(
+      "testdata/ditto-marks: '2027-01-07.csv': line 3 has a cell that holds a line break"
+    )
+  })
+}
+
 test "the files that are typed by hand needn't end with a line end" with scenarios {
   with_sample(() => {
     write_file("schedule", wide_schedule)
