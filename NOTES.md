@@ -33,6 +33,8 @@
 14. With `--round-to N`, each number under "Return" or "Add" is a multiple of N, unless it's a whole
     line going back.
 15. `--round-to 1` gives the same answers as no `--round-to`.
+16. Each line of a pledge that's valued, apart from its header and blank lines, is one position, counted
+    or listed as rejected.
 
 ## Other rules
 - A price is a rate, and needn't be whole cents. It counts to eight decimal places, and later digits

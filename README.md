@@ -95,6 +95,10 @@ left out if its rounded number would make the amounts too large to count.
 
 All are UTF-8 CSV with a header, and all amounts are in one currency. Other columns are ignored.
 
+Each row is one line, so **a note can't span lines.** A file is refused if any cell holds a line break,
+even in the header or an ignored column, and the message gives the line where that row begins. A ditto
+mark (`"`) opens such a cell. Quoted commas and doubled quote marks are fine.
+
 | File | Columns | |
 |-|-|-|
 | Schedule | `asset_class,rating,min_bp,max_bp` | Both ends are in the band. The rating may be blank. |
@@ -195,8 +199,9 @@ haircuts. N is the number after `--round-to`, or 1 without it.
 
 ## What's only tested
 
-- Reading the command line, and turning a file's text into rows. That includes which rows are invalid,
-  which amounts `--owed` takes, which numbers `--round-to` takes, and that it needs `--owed`.
+- Reading the command line, and turning a file's text into rows. That includes that each line of the
+  pledge is one position, which rows are invalid, which amounts `--owed` takes, which numbers
+  `--round-to` takes, and that it needs `--owed`.
 - All of the Python code: which files it reads, which it refuses as cut off or as not ordinary files,
   what they say that a security is, which securities it can't price, and its cutting of prices to
   eight places. So is the fact that the folder it's handed is the folder of prices.
@@ -208,6 +213,7 @@ test/model.py compares the built program's amounts, reasons and order with a pla
 pledges, of up to 100,000 positions. test/compare_pledges.py checks that it never values a pledge
 above a larger or an unrounded one. test/padding.py checks that all four kinds of file are read alike,
 whatever spaces are around their cells, and test/growth.py tries large inputs of awkward shapes.
+test/notes.py checks that no note in any of them can make a line vanish.
 test/faulty_python.py tries the guard and the sandbox on Python code that misbehaves.
 test/pricer_test.py cuts a price file at every byte, and test/file_kinds.py puts pipes, devices and
 links among the prices. test/owed_model.py compares the returns and top-ups with a plain model's, and

@@ -7,6 +7,7 @@ the files hold.
 """
 import csv
 import io
+import itertools
 import os
 import re
 import stat
@@ -98,28 +99,43 @@ def read_whole(path):
 def read_rows(path):
     """Yields (security, (price, haircut), [(column, label)]) for each row of a file, all as text."""
     with io.TextIOWrapper(io.BytesIO(read_whole(path)), encoding="utf-8-sig", newline="") as file:
-        reader = csv.reader(file, strict=True)
-        header = read_header(reader)
+        lines = split_lines(file)
+        header = read_header(lines)
         label_columns = [column for column in LABELS if column in header]
         places = [header.index(column) for column in (*COLUMNS, *label_columns)]
 
-        for row in reader:
+        for number, row in lines:
             if not row:
                 continue
             # An unquoted 1,250.00 would otherwise be read as a price of 1.
             if len(row) != len(header):
-                raise csv.Error("line %d has a different number of cells than the header" % reader.line_num)
+                raise csv.Error("line %d has a different number of cells than the header" % number)
             # csv leaves such a cell's quote marks in it, so the row would be about another security.
             if any(SPACE_THEN_QUOTE.match(row[place]) for place in places):
-                raise csv.Error("line %d has a space before a quote" % reader.line_num)
+                raise csv.Error("line %d has a space before a quote" % number)
             security, price, haircut, *labels = [row[place].strip() for place in places]
             # A blank rating says that the security is unrated. Any other blank says nothing.
             said = [(column, label) for column, label in zip(label_columns, labels) if label or column == "rating"]
             yield security, (price, haircut), said
 
 
-def read_header(reader):
-    cells = next(reader, [])
+def split_lines(file):
+    """Yields (number, cells) for each line. Two ditto marks mustn't make one cell of the rows between them."""
+    # A quote that's still open on the last line needs a line to run on to.
+    reader = csv.reader(itertools.chain(file, [""]), strict=True)
+    for number in itertools.count(1):
+        try:
+            cells = next(reader, None)
+        finally:  # This is the first mistake, even if csv found another further on.
+            if reader.line_num > number:
+                raise csv.Error("line %d has a cell that holds a line break" % number)
+        if cells is None:
+            return
+        yield number, cells
+
+
+def read_header(lines):
+    _, cells = next(lines)
     header = [cell.strip() for cell in cells]
     for column in COLUMNS:
         if header.count(column) != 1:

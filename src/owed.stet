@@ -16,7 +16,7 @@ pub Owed is FromText {
   misfit = "must be zero or more, with at most 2 decimal places, such as 1250.00"
 
   fn read(text: Str) -> Owed? {
-    cell = text.replace(`"`, `""`)
+    cell = records.trim(text).replace(`"`, `""`)
     rows = records.read<Row>("amount\n\"{cell}\"\n") catch _ { return none }
     Owed { cents: (try rows.first()).amount.units }
   }

@@ -11,6 +11,7 @@ test cents_in {
   "1,000"                => none
   "2.5E+06"              => none
   ""                     => none
+  "5\r\n"                => 500
   "1\"\n\"2"             => none
 }
 

@@ -6,7 +6,8 @@ pub data InvalidFile { message: Text }
 
 pub type Name = Text where not it.is_empty(), "can't be blank"
 
-// Columns are found by the names in the header, and spaces around a cell are dropped.
+// Each row is one line. Columns are found by the names in the header, and spaces around a cell are
+// dropped.
 pub fn read<T: csv.Csv + Owned>(text: Str) -> List<T> {
   csv.decode<T>(trim_cells(text), ',') catch e { fail InvalidFile { message: "{e}" } }
 }
@@ -14,15 +15,36 @@ pub fn read<T: csv.Csv + Owned>(text: Str) -> List<T> {
 // csv's own option to do this drops only plain spaces and tabs.
 fn trim_cells(text: Str) -> Text {
   var reader = csv.reader(text, ','), changes = List<csv.Change>()
-  while reader.next() {
+  while next_row(edit reader) {
     for column, cell in reader.row {
-      trimmed = unicode.trim_where(cell, is_padding)
+      trimmed = trim(cell)
       if trimmed.size < cell.size { changes.push(:set(reader.row_number, column, trimmed)) }
     }
   }
 
   csv.with_changes(text, csv.Writer.for_programs(','), changes)
 }
+
+// A cell can't hold a line break, or two ditto marks would make one cell of the rows between them.
+fn next_row(edit reader: csv.Reader) -> Bool {
+  has_row = reader.next() catch e {
+    // If the mistake is on a later line, a cell ran on to there.
+    if e.line > reader.line { fail line_break_at(reader.line) }
+    fail e
+  }
+
+  if has_row and reader.row.any(cell => cell.has('\n') or cell.has('\r')) {
+    fail line_break_at(reader.line)
+  }
+
+  has_row
+}
+
+fn line_break_at(line: Int) -> csv.RecordError {
+  csv.RecordError { column: "", line, message: "a cell holds a line break" }
+}
+
+pub fn trim(cell: Str) -> Str { unicode.trim_where(cell, is_padding) }
 
 // These are what Python strips from a cell of a price file, and a name has to mean the same there.
 fn is_padding(c: Char) -> Bool { c.is_space() or c is '\u{1c}'..='\u{1f}' }

@@ -60,20 +60,25 @@ test "an empty row is skipped, and hides nothing after it" {
     == [Lot { name: "A", rating: "", count: 1 }, Lot { name: "B", rating: "", count: 2 }]
 }
 
-test "trimming changes the right cell, below blank lines and a cell of several lines" {
-  expect read<Lot>("\nname,rating,count\n\n\"A\nB\",,1\n\nC\u{a0},\u{a0},2\nD,,3") == [
-    Lot { name: "A\nB", rating: "", count: 1 },
+test "trimming changes the right cell, below blank lines" {
+  expect read<Lot>("\nname,rating,count\n\n\"A,B\",,1\n\nC\u{a0},\u{a0},2\nD,,3") == [
+    Lot { name: "A,B", rating: "", count: 1 },
     Lot { name: "C", rating: "", count: 2 },
     Lot { name: "D", rating: "", count: 3 },
   ]
 }
 
 test refusal {
-  "name,rating,count\nA,,1,000\n"     => "a row has a different number of cells than the header, on line 2"
-  "name,rating,count\nA,,1.000\n"     => "count: must be a whole number, on line 2"
-  "name,rating,count\nA,,1\n,,2\n"    => "name: can't be blank, on line 3"
-  "name,rating,count\n ,,1\n"         => "name: can't be blank, on line 2"
-  "name,rating,count\n\u{a0},,1\n"    => "name: can't be blank, on line 2"
-  "name,count\nA,1\n"                 => "rating: there's no column with this name, on line 1"
-  "name,rating,count,count\nA,,1,2\n" => "two columns have the same name, on line 1"
+  "name,rating,count\nA,,1,000\n"          => "a row has a different number of cells than the header, on line 2"
+  "name,rating,count\nA,,1.000\n"          => "count: must be a whole number, on line 2"
+  "name,rating,count\nA,,1\n,,2\n"         => "name: can't be blank, on line 3"
+  "name,rating,count\n ,,1\n"              => "name: can't be blank, on line 2"
+  "name,rating,count\n\u{a0},,1\n"         => "name: can't be blank, on line 2"
+  "name,count\nA,1\n"                      => "rating: there's no column with this name, on line 1"
+  "name,rating,count,count\nA,,1,2\n"      => "two columns have the same name, on line 1"
+  "name,rating,count\n\n\"A\nB\",,1\n"     => "a cell holds a line break, on line 3"
+  "name,rating,count\nA,\"\r\",1\n"        => "a cell holds a line break, on line 2"
+  "name,rating,\"count\n\"\nA,,1\n"        => "a cell holds a line break, on line 1"
+  "name,rating,count\nA,\",1\nB,\"B\",2\n" => "a cell holds a line break, on line 2"
+  "name,rating,count\nA,\",1\nB,,2\n"      => "a quote isn't closed, on line 2"
 }

@@ -10,7 +10,8 @@ import subprocess
 import sys
 import unittest
 
-SPACES = [chr(code) for code in range(sys.maxunicode + 1) if chr(code).isspace()]
+# No cell may hold a line break, which notes.py tests.
+SPACES = [chr(code) for code in range(sys.maxunicode + 1) if chr(code).isspace() and chr(code) not in "\r\n"]
 
 # The spaces inside the securities' names are all that tells them apart.
 FILES = {
@@ -54,21 +55,20 @@ class Padding(unittest.TestCase):
 
         def pad(cell, space):
             cell = space * rng.randint(0, 2) + cell + space * rng.randint(0, 2)
-            return f'"{cell}"' if space in "\r\n" or rng.random() < 0.3 else cell
+            return f'"{cell}"' if rng.random() < 0.3 else cell
 
         changed = [space for space in SPACES if run_program(lambda path, row, column, cell: pad(cell, space)) != PLAIN]
         self.assertEqual(changed, [], f"{len(changed)} of {len(SPACES)} kinds of space")
 
     def test_a_space_outside_quotes_is_refused_in_any_cell(self):
         rng = random.Random(0)
-        spaces = [space for space in SPACES if space not in "\r\n"]
         places = [(path, row, column)
                   for path, rows in FILES.items() for row, cells in enumerate(rows) for column in range(len(cells))]
 
         accepted = []
         for place, spelling in itertools.product(places, ['{0}"{1}"', '"{1}"{0}']):
             def spell(path, row, column, cell):
-                return spelling.format(rng.choice(spaces), cell) if (path, row, column) == place else cell
+                return spelling.format(rng.choice(SPACES), cell) if (path, row, column) == place else cell
 
             if run_program(spell) != (2, ""):
                 accepted.append(place)

@@ -166,7 +166,10 @@ class PricerTest(unittest.TestCase):
             (LABELLED + b'A,1,10, "Acme",bond,BB\n', "line 2 has a space before a quote"),
             (HEADER + b"A,1,250.00,10\n", "line 2 has a different number of cells"),
             (HEADER + b"A,1\n", "line 2 has a different number of cells"),
-            (HEADER + b'A,1,"10\n', "unexpected end of data"),
+            (HEADER + b'A,1,"10\n', "line 2 has a cell that holds a line break"),
+            (HEADER + b'\r"A\r",1,10\r', "line 3 has a cell that holds a line break"),
+            (HEADER + b'A,1,"\n' + b"B,1,10\n" * 20_000, "line 2 has a cell that holds a line break"),
+            (HEADER + b'A,1,"10"0\n', "',' expected after"),
             (HEADER + b"\xff,1,10\n", "isn't UTF-8"),
         ]:
             self.assertRaisesRegex(PriceFileError, message, book_of, {"2027-01-07.csv": contents})
