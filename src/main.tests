@@ -339,6 +339,15 @@ test "ditto marks don't hide a quote that disagrees" with scenarios {
   })
 }
 
+test "a feed that's joined to another isn't read by the other's columns" with scenarios {
+  with_sample(() => {
+    write_pledge(["B1,Acme,corporate,A,1000"])
+    expect check(prices: "two-headers") == refusal(
+      "testdata/two-headers: '2027-01-07.csv': it has a second header, on line 3, that differs from the first"
+    )
+  })
+}
+
 test "the files that are typed by hand needn't end with a line end" with scenarios {
   with_sample(() => {
     write_file("schedule", wide_schedule)
