@@ -1,7 +1,9 @@
 #!/usr/bin/env python3
 """Tests the pricing module by itself, on real files."""
 import contextlib
+import csv
 import datetime
+import io
 import itertools
 import pathlib
 import random
@@ -35,6 +37,29 @@ def refusal_of(files):
 
 def quote(rows):
     return book_of({"2027-01-07.csv": HEADER + rows}).quote("A")
+
+
+def answers_of(files):
+    """Returns what these files say of A, B and C."""
+    book, answers = book_of(files), []
+    for security in "ABC":
+        try:
+            answers.append((book.quote(security), book.labels(security)))
+        except NoQuote as reason:
+            answers.append(str(reason))
+    return answers
+
+
+def draw_feed(rng, columns):
+    """Returns a file with these columns, as one of several programs might export it."""
+    cells = {"security": "ABC", "price": [450, 1000], "haircut_bp": [450, 1000], "issuer": ["Acme", "Bolt", ""]}
+    text, space = io.StringIO(), rng.choice(["", "", " ", "\xa0"])
+    writer = csv.writer(
+        text, quoting=rng.choice([csv.QUOTE_MINIMAL, csv.QUOTE_ALL]), lineterminator=rng.choice(["\n", "\r\n"]))
+    writer.writerow(space + column + space for column in columns)
+    for _ in range(rng.randint(0, 3)):
+        writer.writerow(rng.choice(cells.get(column, ["", "price", "haircut_bp"])) for column in columns)
+    return text.getvalue().encode(rng.choice(["utf-8", "utf-8-sig"]))
 
 
 def calls_to_price(rows, lots):
@@ -196,6 +221,27 @@ class PricerTest(unittest.TestCase):
                     if not re.search("2027-01-07-m.csv.* may have been cut off", refusal_of(files)):
                         missed.append(whole[:size])
         self.assertEqual(len(missed), 0, f"cuts such as {missed[-3:]}")
+
+    def test_joined_feeds_are_read_as_they_would_be_apart_or_else_refused(self):
+        rng = random.Random(0)
+
+        def draw_columns():
+            columns = ["security", "price", "haircut_bp", *rng.sample(["issuer", "name, in full"], rng.randint(0, 2))]
+            return rng.sample(columns, len(columns))
+
+        for _ in range(500):
+            first = draw_columns()
+            headers = [first] + [rng.choice([first, first, draw_columns()]) for _ in range(2)]
+            feeds = [draw_feed(rng, columns) for columns in headers]
+            joined = {"2027-01-07.csv": b"".join(feeds)}
+            alike = len(list(itertools.takewhile(first.__eq__, headers)))
+            with self.subTest(joined):
+                if alike == len(feeds):
+                    apart = {f"2027-01-07-{n}.csv": feed for n, feed in enumerate(feeds)}
+                    self.assertEqual(answers_of(joined), answers_of(apart))
+                else:
+                    line = b"".join(feeds[:alike]).count(b"\n") + 1
+                    self.assertIn(f"'2027-01-07.csv': it has a second header, on line {line},", refusal_of(joined))
 
     def test_a_space_before_a_quoted_name_hides_no_disagreement(self):
         self.assertRaisesRegex(PriceFileError, "line 3 has a space before a quote", quote, b'A,10,5\n "A",1,5\n')
