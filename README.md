@@ -118,6 +118,10 @@ without a warning, so the pledge is believed about the issuer. The same goes for
 A day's price files are all those in the folder that are named `YYYY-MM-DD*.csv`. If one of them
 is neither an ordinary file nor a link to one, such as a named pipe, nothing is valued.
 
+Feeds may be joined into one price file if their headers are alike. A later row that has the cells
+`security`, `price` and `haircut_bp` is a second header, even after a byte-order mark. It's skipped if it
+has the first header's cells in the same order. Otherwise the file is refused, by that row's line.
+
 A price file has to end with a line end. Otherwise it may have been cut off, and nothing is valued.
 A cut that falls exactly at a line end can't be seen, and the rows after it are just missing. The
 other three files may end without one.
@@ -202,9 +206,9 @@ haircuts. N is the number after `--round-to`, or 1 without it.
 - Reading the command line, and turning a file's text into rows. That includes that each line of the
   pledge is one position, which rows are invalid, which amounts `--owed` takes, which numbers
   `--round-to` takes, and that it needs `--owed`.
-- All of the Python code: which files it reads, which it refuses as cut off or as not ordinary files,
-  what they say that a security is, which securities it can't price, and its cutting of prices to
-  eight places. So is the fact that the folder it's handed is the folder of prices.
+- All of the Python code: which files it reads, which it refuses, which rows are second headers, what
+  they say that a security is, which securities it can't price, and its cutting of prices to eight
+  places. So is the fact that the folder it's handed is the folder of prices.
 - The wording and shortening of each reason, the order of the issuers, and how cells are lined up as a
   table.
 - Which exit code and message each failure gets.
@@ -215,7 +219,8 @@ above a larger or an unrounded one. test/padding.py checks that all four kinds o
 whatever spaces are around their cells, and test/growth.py tries large inputs of awkward shapes.
 test/notes.py checks that no note in any of them can make a line vanish.
 test/faulty_python.py tries the guard and the sandbox on Python code that misbehaves.
-test/pricer_test.py cuts a price file at every byte, and test/file_kinds.py puts pipes, devices and
-links among the prices. test/owed_model.py compares the returns and top-ups with a plain model's, and
+test/pricer_test.py cuts a price file at every byte, and joins feeds. test/file_kinds.py puts pipes,
+devices and links among the prices.
+test/owed_model.py compares the returns and top-ups with a plain model's, and
 test/owed_large.py tries them on 100,000 lines of one issuer, with billions of units on each. Both
 do so with and without `--round-to`.

@@ -104,9 +104,14 @@ def read_rows(path):
         label_columns = [column for column in LABELS if column in header]
         places = [header.index(column) for column in (*COLUMNS, *label_columns)]
 
-        for number, row in lines:
+        for number, line, row in lines:
             if not row:
                 continue
+            later_header = header_in(line)
+            if later_header == header:
+                continue
+            if later_header:
+                raise csv.Error("it has a second header, on line %d, that differs from the first" % number)
             # An unquoted 1,250.00 would otherwise be read as a price of 1.
             if len(row) != len(header):
                 raise csv.Error("line %d has a different number of cells than the header" % number)
@@ -120,22 +125,21 @@ def read_rows(path):
 
 
 def split_lines(file):
-    """Yields (number, cells) for each line. Two ditto marks mustn't make one cell of the rows between them."""
+    """Yields (number, text, cells) for each line. Two ditto marks mustn't make one cell of the rows between them."""
+    lines, to_split = itertools.tee(file)
     # A quote that's still open on the last line needs a line to run on to.
-    reader = csv.reader(itertools.chain(file, [""]), strict=True)
-    for number in itertools.count(1):
+    reader = csv.reader(itertools.chain(to_split, [""]), strict=True)
+    for number, line in enumerate(lines, 1):
         try:
-            cells = next(reader, None)
+            cells = next(reader)
         finally:  # This is the first mistake, even if csv found another further on.
             if reader.line_num > number:
                 raise csv.Error("line %d has a cell that holds a line break" % number)
-        if cells is None:
-            return
-        yield number, cells
+        yield number, line, cells
 
 
 def read_header(lines):
-    _, cells = next(lines)
+    _, _, cells = next(lines)
     header = [cell.strip() for cell in cells]
     for column in COLUMNS:
         if header.count(column) != 1:
@@ -147,6 +151,15 @@ def read_header(lines):
     if any(SPACE_THEN_QUOTE.match(cell) and cell.replace('"', "").strip() in LABELS for cell in cells):
         raise csv.Error("the header has a space before a quote")
     return header
+
+
+def header_in(line):
+    """Returns the names of the columns if this line is a header, as where two feeds were joined."""
+    if "haircut_bp" not in line:  # This saves splitting every line twice.
+        return None
+    # The second feed's byte-order mark has to go first, or a quote after it wouldn't open a cell.
+    names = [cell.strip() for cell in next(csv.reader([line.replace("\ufeff", "")]))]
+    return names if all(column in names for column in COLUMNS) else None
 
 
 def agreed_quote(rows, said):

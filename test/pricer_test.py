@@ -243,6 +243,10 @@ class PricerTest(unittest.TestCase):
                     line = b"".join(feeds[:alike]).count(b"\n") + 1
                     self.assertIn(f"'2027-01-07.csv': it has a second header, on line {line},", refusal_of(joined))
 
+    def test_a_row_is_a_header_only_if_it_has_all_three_names(self):
+        book = book_of({"2027-01-07.csv": b"security,price,haircut_bp,a,b\nA,1,10,price,haircut_bp\nsecurity,2,20,price,\n"})
+        self.assertEqual([book.quote("A"), book.quote("security")], [(1_0000_0000, 10), (2_0000_0000, 20)])
+
     def test_a_space_before_a_quoted_name_hides_no_disagreement(self):
         self.assertRaisesRegex(PriceFileError, "line 3 has a space before a quote", quote, b'A,10,5\n "A",1,5\n')
 
