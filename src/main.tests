@@ -249,6 +249,24 @@ test "a missing column or a blank issuer says nothing, and two issuers disagree"
   )
 }
 
+test "a price that its file dates to another day doesn't count" with scenarios {
+  rows = [
+    "B1,Acme,corporate,A,1000", "B2,Acme,corporate,A,1000", "B3,Acme,corporate,A,1000",
+    "B4,Acme,corporate,A,1000", "B5,Acme,corporate,A,1000", "B6,Acme,corporate,A,1000",
+  ]
+  expect_report("dates", rows, """
+    Issuer         Limit  Market value  Excess    Haircut    Eligible
+    Acme    1,000,000.00    300,750.00    0.00  15,020.00  285,730.00
+    Total                   300,750.00    0.00  15,020.00  285,730.00
+
+    Rejected: 3 of 6 positions
+    Security  Issuer  Quantity  Reason
+    B1        Acme       1,000  not priced: the price files date it 2026-12-01
+    B4        Acme       1,000  not priced: the price files date it 07/01/2027
+    B5        Acme       1,000  not priced: the price files date it 2027-01-06
+    """)
+}
+
 test "a price file with two columns of ratings is refused" with scenarios {
   with_sample(() => {
     write_pledge(["B1,Bolt,corporate,A,10"])
