@@ -17,10 +17,12 @@ from fractions import Fraction
 # The security has a row in the price files for each of `rows`, which gives that row's other cells by column.
 Position = namedtuple("Position", "security issuer asset_class rating quantity price haircut rows", defaults=[[{}]])
 CATEGORIES = [(asset_class, rating) for asset_class in ["bond", "share"] for rating in ["A", "B", ""]]
+OTHER_DATES = ["2027-01-06", "2027-01-08", "2026-01-07", "07/01/2027", "2027-1-7", "20270107", "2027-01-07T17:00",
+               "today", "9" * 40, "9" * 41]
 
 
 def draw_rows(rng, pledged, issuers):
-    """Each row has some of the three columns. Most bear the pledge out, and most agree with each other."""
+    """Each row has some of the three labels, and maybe a date. Most bear the pledge out, and most agree with each other."""
     others = {"issuer": issuers[:3], "asset_class": ["bond", "share"], "rating": ["A", "B"]}
 
     def draw_cell(column, usual):
@@ -29,8 +31,17 @@ def draw_rows(rng, pledged, issuers):
         return rng.choice(others[column] + ["", usual.swapcase(), usual + "x", "L" * rng.randint(39, 42)])
 
     truth = {column: draw_cell(column, cell) for column, cell in pledged.items()}
-    return [{column: draw_cell(column, cell) for column, cell in truth.items() if rng.random() < 0.4}
+    rows = [{column: draw_cell(column, cell) for column, cell in truth.items() if rng.random() < 0.4}
             for _ in range(rng.randint(1, 3))]
+    for row in rows:
+        if rng.random() < 0.4:
+            row["date"] = rng.choice(OTHER_DATES if rng.random() < 0.2 else ["2027-01-07", " 2027-01-07 ", "", " "])
+    return rows
+
+
+def file_of(columns):
+    """There's a price file for each set of columns."""
+    return "-".join(["2027-01-07", *columns]) + ".csv"
 
 
 def generate(rng, size):
@@ -66,6 +77,10 @@ def reason_to_reject(position, band, limits):
         return f"the schedule has no band for {kind}"
     if position.price is None:
         return "not priced: it isn't in the price files for 2027-01-07"
+    for row in sorted(position.rows, key=file_of):
+        date = row.get("date", "").strip()
+        if date not in ["", "2027-01-07"]:
+            return "not priced: the price files date it " + date[:40] + "..." * (len(date) > 40)
 
     said = {column: {row[column] for row in position.rows if column in row and (row[column] or column == "rating")}
             for column in ["issuer", "asset_class", "rating"]}
@@ -127,12 +142,12 @@ def write_inputs(bands, limits, positions):
     write_csv("limits.csv", "issuer,limit", ((key, "%d.%02d" % divmod(cents, 100)) for key, cents in limits.items()))
     write_csv("pledge.csv", "security,issuer,asset_class,rating,quantity", (position[:5] for position in positions))
 
-    files = {(): []}  # There's one for each set of columns.
+    files = {(): []}
     for each in positions:
         for row in each.rows if each.price is not None else []:
             files.setdefault(tuple(row), []).append((each.security, f"{each.price:f}", each.haircut, *row.values()))
-    for number, (columns, rows) in enumerate(files.items()):
-        write_csv(f"prices/2027-01-07-{number}.csv", ",".join(["security,price,haircut_bp", *columns]), rows)
+    for columns, rows in files.items():
+        write_csv(f"prices/{file_of(columns)}", ",".join(["security,price,haircut_bp", *columns]), rows)
 
     arguments = "--date 2027-01-07 --prices prices --schedule schedule.csv --limits limits.csv pledge.csv"
     return [os.environ["PROGRAM"], *arguments.split()]
