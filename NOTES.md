@@ -35,6 +35,7 @@
 15. `--round-to 1` gives the same answers as no `--round-to`.
 16. Each line of a pledge that's valued, apart from its header and blank lines, is one position, counted
     or listed as rejected.
+17. No position counts at a price that its file dates to another day.
 
 ## Other rules
 - A price is a rate, and needn't be whole cents. It counts to eight decimal places, and later digits
@@ -53,11 +54,14 @@
   issuers, asset classes or ratings there, or has a price that isn't a plain decimal, a haircut that
   isn't a whole number, or either with too many digits to count. Another day's prices never stand in.
   Prices are compared to eight decimal places.
-- A reason shows at most 40 characters of a bad price or haircut, or of a name from the price files.
+- Another day's date comes before the module's other reasons. The reason shows the first such date,
+  going by the files' names and then their rows.
+- A reason shows at most 40 characters of a bad price, haircut or date, or of a name from the price
+  files.
 - Rejected positions use up none of their issuer's limit.
 - Names match exactly, apart from spaces of any kind around them, such as tabs and no-break spaces.
   So "ACME" doesn't get the limit of "Acme", and a blank rating matches only a blank one.
-- A price file is refused if it has two columns named issuer, asset_class or rating.
+- A price file is refused if it has two columns named issuer, asset_class, rating or date.
 - A security may be pledged on several lines, and each counts. The pledge is refused if they differ
   in issuer, asset class or rating.
 - Nothing is valued if the schedule or the limits name something twice, a row in one of them or in

@@ -111,9 +111,14 @@ security is. A position that differs from them is rejected, and never relabelled
 rows differ from each other isn't priced. A blank rating says that it's unrated, while a blank issuer
 or asset class says nothing. **Where the price files say nothing, the pledge is believed.**
 
+A price file may also have a column `date`. If any of a security's rows has a date there other than the
+day that you asked for, written as YYYY-MM-DD, it's rejected as "not priced: the price files date it
+2026-12-01". So 07/01/2027 is rejected too. A blank date says nothing. **A `currency` column is still
+ignored,** so a price in another currency counts as if it were in the desk's.
+
 **Columns' names have to match exactly.** A price file's column that's headed "Issuer" is ignored
 without a warning, so the pledge is believed about the issuer. The same goes for "Rating" or
-"Asset class". Check the headers of each feed.
+"Asset class", and a stale price counts if its column is headed "Date". Check the headers of each feed.
 
 A day's price files are all those in the folder that are named `YYYY-MM-DD*.csv`. If one of them
 is neither an ordinary file nor a link to one, such as a named pipe, nothing is valued.
@@ -207,8 +212,9 @@ haircuts. N is the number after `--round-to`, or 1 without it.
   pledge is one position, which rows are invalid, which amounts `--owed` takes, which numbers
   `--round-to` takes, and that it needs `--owed`.
 - All of the Python code: which files it reads, which it refuses, which rows are second headers, what
-  they say that a security is, which securities it can't price, and its cutting of prices to eight
-  places. So is the fact that the folder it's handed is the folder of prices.
+  they say that a security is, which securities it can't price, as when a row has another day's
+  date, and its cutting of prices to eight places. So is the fact that the folder it's handed is the
+  folder of prices.
 - The wording and shortening of each reason, the order of the issuers, and how cells are lined up as a
   table.
 - Which exit code and message each failure gets.

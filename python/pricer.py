@@ -1,9 +1,9 @@
 """The desk's pricing module: each security's price and haircut, from one day's price files.
 
 A day's files are those in the folder that are named YYYY-MM-DD*.csv, such as 2027-01-07-bonds.csv.
-Each has the columns security, price and haircut_bp, and may have issuer, asset_class and rating, which
-are a security's labels. This module knows nothing of the schedule or the pledge, and returns whatever
-the files hold.
+Each has the columns security, price and haircut_bp, and may have date. It may also have issuer,
+asset_class and rating, which are a security's labels. This module knows nothing of the schedule or the
+pledge, and returns whatever the files hold.
 """
 import csv
 import io
@@ -15,6 +15,7 @@ from fractions import Fraction
 
 COLUMNS = ("security", "price", "haircut_bp")
 LABELS = ("issuer", "asset_class", "rating")
+OPTIONAL = (*LABELS, "date")
 DECIMAL = re.compile(r"-?[0-9]+(\.[0-9]+)?")
 WHOLE = re.compile(r"-?[0-9]+")
 SPACE_THEN_QUOTE = re.compile(r'\s+"')
@@ -36,11 +37,14 @@ class PriceBook:
         self.day = day
         self.rows = {}
         self.said = {}  # Each (column, label) that any row gives a security.
+        self.other_dates = {}  # The first date that a row gives a security, if it isn't this day.
         self.answers = {}  # A quote or a reason for each security that was asked about, since it may have many lots.
         for name in file_names(folder, day):
             try:
-                for security, cells, labels in read_rows(os.path.join(folder, name)):
+                for security, cells, date, labels in read_rows(os.path.join(folder, name)):
                     self.rows.setdefault(security, []).append(cells)
+                    if date and date != day.isoformat():
+                        self.other_dates.setdefault(security, date)
                     if labels:
                         self.said.setdefault(security, set()).update(labels)
             except OSError as error:
@@ -54,6 +58,8 @@ class PriceBook:
         """Returns (the price of one share or bond in millionths of a cent, the haircut in basis points)."""
         if security not in self.rows:
             raise NoQuote("it isn't in the price files for %s" % self.day)
+        if security in self.other_dates:
+            raise NoQuote("the price files date it %s" % shorten(self.other_dates[security]))
         if security not in self.answers:
             try:
                 self.answers[security] = agreed_quote(self.rows[security], self.said.get(security, ()))
@@ -97,12 +103,12 @@ def read_whole(path):
 
 
 def read_rows(path):
-    """Yields (security, (price, haircut), [(column, label)]) for each row of a file, all as text."""
+    """Yields (security, (price, haircut), date, [(column, label)]) for each row of a file, all as text."""
     with io.TextIOWrapper(io.BytesIO(read_whole(path)), encoding="utf-8-sig", newline="") as file:
         lines = split_lines(file)
         header = read_header(lines)
-        label_columns = [column for column in LABELS if column in header]
-        places = [header.index(column) for column in (*COLUMNS, *label_columns)]
+        optional = [column for column in OPTIONAL if column in header]
+        places = [header.index(column) for column in (*COLUMNS, *optional)]
 
         for number, line, row in lines:
             if not row:
@@ -118,10 +124,11 @@ def read_rows(path):
             # csv leaves such a cell's quote marks in it, so the row would be about another security.
             if any(SPACE_THEN_QUOTE.match(row[place]) for place in places):
                 raise csv.Error("line %d has a space before a quote" % number)
-            security, price, haircut, *labels = [row[place].strip() for place in places]
+            security, price, haircut, *others = [row[place].strip() for place in places]
             # A blank rating says that the security is unrated. Any other blank says nothing.
-            said = [(column, label) for column, label in zip(label_columns, labels) if label or column == "rating"]
-            yield security, (price, haircut), said
+            said = {column: cell for column, cell in zip(optional, others) if cell or column == "rating"}
+            date = said.pop("date", "")
+            yield security, (price, haircut), date, said.items()
 
 
 def split_lines(file):
@@ -144,11 +151,11 @@ def read_header(lines):
     for column in COLUMNS:
         if header.count(column) != 1:
             raise csv.Error("it needs one column named %s" % column)
-    for column in LABELS:
+    for column in OPTIONAL:
         if header.count(column) > 1:
             raise csv.Error("it has more than one column named %s" % column)
-    # With its quote marks left in, a label's column would be passed over, and the pledge believed.
-    if any(SPACE_THEN_QUOTE.match(cell) and cell.replace('"', "").strip() in LABELS for cell in cells):
+    # With its quote marks left in, an optional column would be passed over without a warning.
+    if any(SPACE_THEN_QUOTE.match(cell) and cell.replace('"', "").strip() in OPTIONAL for cell in cells):
         raise csv.Error("the header has a space before a quote")
     return header
 
@@ -179,9 +186,13 @@ def parse_quote(cells):
 def parse_number(text, pattern, complaint):
     """Reads a number exactly. As a float, 0.29 would be 0.28999999 once its later digits were dropped."""
     if not pattern.fullmatch(text):
-        # The reason is printed for every lot, so it shows only the start of a long cell.
-        raise NoQuote(complaint % (text if len(text) <= 40 else text[:40] + "..."))
+        raise NoQuote(complaint % shorten(text))
     try:
         return Fraction(text)
     except ValueError:  # Python refuses a number with thousands of digits.
         raise NoQuote("its price or haircut has too many digits") from None
+
+
+def shorten(cell):
+    """A reason is printed for every lot, so it shows only the start of a long cell."""
+    return cell if len(cell) <= 40 else cell[:40] + "..."

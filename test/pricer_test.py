@@ -17,6 +17,7 @@ from pricer import NoQuote, PriceBook, PriceFileError
 
 DAY = datetime.date(2027, 1, 7)
 HEADER = b"security,price,haircut_bp\n"
+DATED = b"security,price,haircut_bp,date\n"
 LABELLED = b"security,price,haircut_bp,issuer,asset_class,rating\n"
 
 
@@ -179,6 +180,20 @@ class PricerTest(unittest.TestCase):
             self.assertRaisesRegex(NoQuote, "disagree", book.quote, "A")
             self.assertEqual(book.quote("B"), (2_0000_0000, 20))
 
+    def test_the_first_other_date_comes_before_any_other_reason(self):
+        for bad in [b"A,2,10,\n", b"A,n/a,10,\n", b"A,1,2.5,\n", b"A,%s,10,\n" % (b"9" * 5000)]:
+            book = book_of({
+                "2027-01-07-c.csv": DATED + b"A,1,10,2027-01-01\n",
+                "2027-01-07-b.csv": DATED + b"A,1,10,2027-01-07\nA,1,10,2027-01-05\nA,1,10,2027-01-04\n",
+                "2027-01-07-a.csv": DATED + bad + b"B,2,20,2027-01-07\n",
+            })
+            self.assertRaisesRegex(NoQuote, "^the price files date it 2027-01-05$", book.quote, "A")
+            self.assertEqual((book.quote("B"), book.labels("B")), ((2_0000_0000, 20), {}))
+
+    def test_a_currency_or_a_date_under_another_name_is_ignored(self):
+        book = book_of({"2027-01-07.csv": b"security,price,haircut_bp,Date,currency\nA,1,10,2026-12-01,JPY\n"})
+        self.assertEqual(book.quote("A"), (1_0000_0000, 10))
+
     def test_a_damaged_file_is_refused(self):
         for contents, message in [
             (b"", "may have been cut off"),
@@ -187,6 +202,9 @@ class PricerTest(unittest.TestCase):
             (b"issuer," + LABELLED, "more than one column named issuer"),
             (b" asset_class," + LABELLED, "more than one column named asset_class"),
             (b"rating," + LABELLED, "more than one column named rating"),
+            (b"date ," + DATED, "more than one column named date"),
+            (b'security,price,haircut_bp, "date"\n', "the header has a space before a quote"),
+            (DATED + b'A,1,10, "2027-01-07"\n', "line 2 has a space before a quote"),
             (b'security,price,haircut_bp, "issuer"\n', "the header has a space before a quote"),
             (LABELLED + b'A,1,10, "Acme",bond,BB\n', "line 2 has a space before a quote"),
             (HEADER + b"A,1,250.00,10\n", "line 2 has a different number of cells"),
