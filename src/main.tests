@@ -728,3 +728,29 @@ test "--round-to is refused without --owed, even if it's 1" with scenarios {
     }
   })
 }
+
+test "a second --owed doesn't replace the first" with scenarios {
+  with_sample(() => {
+    expect check(owed: "90000 --owed 20000") == refusal("--owed was given twice (see --help)")
+  })
+}
+
+test "no option can be given twice, even with the same value" with scenarios {
+  options = [
+    ("--date", "2027-01-07"),
+    ("--prices", "testdata/prices"),
+    ("--schedule", "schedule"),
+    ("--limits", "limits"),
+    ("--owed", "90000"),
+    ("--round-to", "100"),
+  ]
+  once = options.map(((name, value)) => "{name} {value}").join(" ")
+  with_sample(() => {
+    expect run_command("{once} pledge").exit_code == 0
+    for (name, value) in options {
+      for command in ["{name} {value} {once} pledge", "{once} pledge {name}={value}"] {
+        expect run_command(command) == refusal("{name} was given twice (see --help)")
+      }
+    }
+  })
+}
