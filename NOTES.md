@@ -71,7 +71,7 @@
 - A file is refused if a cell that's used has a space outside its quotes. So is a price file with any
   cell of over 131,072 characters, and any other file with two columns of one name, even unused ones.
 - Below a file's header, an empty line is skipped, and so is a full row whose cells are all blank.
-- The date has to be in the years 1 to 9999. If an option is given twice, the last one counts.
+- The date has to be in the years 1 to 9999.
 - Nothing is valued if the total market value is over 92,233,720,368,547,758.07.
 - Issuers are listed in the order that the pledge first names them. One with no counted position
   appears only among the rejections.

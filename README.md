@@ -31,7 +31,8 @@ ordinary row above it.
 
 It exits with 0 once the report is printed, even if positions were rejected, or with 1 if the report
 ends in a shortfall. It exits with 2 if an option or a file can't be used, and with 3 if the report
-couldn't be written.
+couldn't be written. An option that takes a value is refused if it's given twice, even with the same
+value. So for two loans, give `--owed` their sum.
 
 ## What can go back, or what to call for
 

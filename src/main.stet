@@ -179,7 +179,7 @@ fn main() -> u8 {
       given.round_to is not none and given.owed is none
     }
 
-  options = cli.read<Options>(program) catch e { return cli.report(e) }
+  options = cli.read<Options>(program, reject_repeats: true) catch e { return cli.report(e) }
 
   // With this as a `where` on Options, check can't match its files to the limits in package.stet.
   if options.round_to is not none and options.owed is none {
