@@ -567,6 +567,18 @@ test "a bad amount is refused by the option's name" with scenarios {
   })
 }
 
+test "500.000 isn't taken for 500.00, as what's owed or as a limit" with scenarios {
+  with_sample(() => {
+    expect check(owed: "500.000") == refusal(
+      "--owed must be zero or more, with at most 2 decimal places, such as 1250.00 (see --help)"
+    )
+
+    write_file("limits", "issuer,limit\nAcme,500.000\n")
+    expect check()
+      == refusal("limits: limit: must be a number with at most 2 decimal places, on line 2")
+  })
+}
+
 test "a return is rounded, but a whole line goes back with its odd units" with scenarios {
   expect_cover(
     mixed_pledge,
