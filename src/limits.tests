@@ -20,3 +20,21 @@ test refusal {
   "{header}Acme,92233720368547758.07\n" => "accepted"
   "{header}Acme,92233720368547758.08\n" => "limit: must be a number with at most 2 decimal places, on line 2"
 }
+
+type Digit = Int where 0 <= it <= 9
+type Units = Int where 0 <= it <= 1_000_000_000
+type Zeros = Int where 0 <= it <= 4
+
+test "a limit has at most two digits after its point, and is read to the cent" (
+  units: Units,
+  digits: List<Digit>,
+  zeros: Zeros,
+) {
+  places = digits.first_items(3).map(digit => "{digit}").join("") + "0".repeat(zeros)
+  text = "{header}Acme,{units}.{places}\n"
+  if places.size > 2 {
+    expect refusal(text) == "limit: must be a number with at most 2 decimal places, on line 2"
+  } else {
+    expect parse(text).get("Acme") == "{units}{places.pad_end(2, '0')}".to_int()
+  }
+}
