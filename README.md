@@ -96,6 +96,9 @@ left out if its rounded number would make the amounts too large to count.
 
 All are UTF-8 CSV with a header, and all amounts are in one currency. Other columns are ignored.
 
+A limit, like the amount after `--owed`, is refused if it has more than two digits after the point, even
+zeros, since 500.000 may mean half a million. 500, 500.5 and 500.50 are fine.
+
 Each row is one line, so **a note can't span lines.** A file is refused if any cell holds a line break,
 even in the header or an ignored column, and the message gives the line where that row begins. A ditto
 mark (`"`) opens such a cell. Quoted commas and doubled quote marks are fine.
@@ -210,8 +213,8 @@ haircuts. N is the number after `--round-to`, or 1 without it.
 ## What's only tested
 
 - Reading the command line, and turning a file's text into rows. That includes that each line of the
-  pledge is one position, which rows are invalid, which amounts `--owed` takes, which numbers
-  `--round-to` takes, and that it needs `--owed`.
+  pledge is one position, which rows are invalid, which amounts a limit or `--owed` may be, which
+  numbers `--round-to` takes, that it needs `--owed`, and that no option is given twice.
 - All of the Python code: which files it reads, which it refuses, which rows are second headers, what
   they say that a security is, which securities it can't price, as when a row has another day's
   date, and its cutting of prices to eight places. So is the fact that the folder it's handed is the

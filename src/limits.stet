@@ -11,6 +11,22 @@ data Row { issuer: Name, limit: Limit }
 
 Row is csv.Csv
 
+// A Decimal drops extra zeros, but 500.000 may mean half a million. So a limit's text has a rule
+// too.
+pub type Spelling = Text
+  where digits_after_point(it) <= 2, "must be a number with at most 2 decimal places"
+
+data SpelledRow { limit: Spelling }
+
+SpelledRow is csv.Csv
+
+const digits = ascii_set("0123456789")
+
+fn digits_after_point(number: Str) -> Int {
+  (_, some(places)) = number.cut('.') else return 0
+  places.skip(0, digits)
+}
+
 // The code and the claims below both take a limit's units for cents.
 claim every limit: Amount { (limit == 1) == (limit.units == 100) }
 
@@ -31,10 +47,14 @@ pub fn parse(text: Str) -> Limits {
     records.read<Row>(text) returns rows and are_limits_in(rows, result)
   }
 
-  claim if records.read<Row>(text) returns rows { fails == names_an_issuer_twice(rows) }
+  claim if records.read<Row>(text) returns rows {
+    succeeds == (records.read<SpelledRow>(text) returns _ and not names_an_issuer_twice(rows))
+  }
 
+  rows = records.read<Row>(text)
+  _ = records.read<SpelledRow>(text)
   var limits = Limits()
-  for row in records.read<Row>(text) {
+  for row in rows {
     if limits.has(row.issuer) { fail InvalidFile { message: "{row.issuer} has two limits" } }
     limits[row.issuer] = row.limit.units
   }

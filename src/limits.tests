@@ -12,13 +12,16 @@ test "limits are read into cents" {
 }
 
 test refusal {
-  "{header}Acme,1\n Acme ,2\n"          => "Acme has two limits"
-  "{header}Acme,-0.01\n"                => "limit: can't be negative, on line 2"
-  "{header}Acme,1.005\n"                => "limit: must be a number with at most 2 decimal places, on line 2"
-  "{header}Acme,\n"                     => "limit: is empty, but must be a number with at most 2 decimal places, on line 2"
-  "{header}Acme,\"1,000\"\n"            => "limit: must be a number with at most 2 decimal places, on line 2"
-  "{header}Acme,92233720368547758.07\n" => "accepted"
-  "{header}Acme,92233720368547758.08\n" => "limit: must be a number with at most 2 decimal places, on line 2"
+  "{header}Acme,1\n Acme ,2\n"                      => "Acme has two limits"
+  "{header}Acme,-0.01\n"                            => "limit: can't be negative, on line 2"
+  "{header}Acme,1.005\n"                            => "limit: must be a number with at most 2 decimal places, on line 2"
+  "{header}Acme,500\nBolt,500.5\nCobalt, 500.50 \n" => "accepted"
+  "{header}Acme,1\nBolt,1.000e-1\n"                 => "limit: must be a number with at most 2 decimal places, on line 3"
+  "{header}Acme,1.0e-1\n"                           => "accepted"
+  "{header}Acme,\n"                                 => "limit: is empty, but must be a number with at most 2 decimal places, on line 2"
+  "{header}Acme,\"1,000\"\n"                        => "limit: must be a number with at most 2 decimal places, on line 2"
+  "{header}Acme,92233720368547758.07\n"             => "accepted"
+  "{header}Acme,92233720368547758.08\n"             => "limit: must be a number with at most 2 decimal places, on line 2"
 }
 
 type Digit = Int where 0 <= it <= 9

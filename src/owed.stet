@@ -1,6 +1,6 @@
 // The cash that the counterparty owes, as it's given on the command line.
 import csv
-import ./limits { Limit }
+import ./limits { Limit, Spelling }
 import ./money { Cents }
 import ./records
 
@@ -16,7 +16,8 @@ pub Owed is FromText {
   misfit = "must be zero or more, with at most 2 decimal places, such as 1250.00"
 
   fn read(text: Str) -> Owed? {
-    cell = records.trim(text).replace(`"`, `""`)
+    spelling = try Spelling.of(records.trim(text))
+    cell = spelling.replace(`"`, `""`)
     rows = records.read<Row>("amount\n\"{cell}\"\n") catch _ { return none }
     Owed { cents: (try rows.first()).amount.units }
   }

@@ -8,6 +8,7 @@ test cents_in {
   "92233720368547758.08" => none
   "-0.01"                => none
   "1000.005"             => none
+  "500.000"              => none
   "1,000"                => none
   "2.5E+06"              => none
   ""                     => none
