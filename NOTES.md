@@ -1,14 +1,5 @@
 # Notes
 
-## Open questions
-1. Is it right that `--round-to` always rounds a return down and a top-up up? The ticket asked for the
-   nearest multiple, with a half going up. But an unrounded return is already the most that leaves the
-   pledge covering, and an unrounded top-up is the fewest that cover. So wherever the nearest multiple
-   lies the other way, it would leave the desk short, against rules 11 and 12, and those were kept. In
-   hundreds, README.md's sample returns 600 bonds and not 700 with 2,450,000.00 owed, where 700 would
-   leave it 24,493.75 short. With 3,000,000.00 owed it calls for 9,500 shares and not 9,400, which
-   would leave it 166.06 short.
-
 ## Rules that must always hold
 1. A position whose haircut is outside its schedule band is rejected and never counted, whatever its
    price.
