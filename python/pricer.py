@@ -122,7 +122,7 @@ def read_rows(path):
             if len(row) != len(header):
                 raise csv.Error("line %d has a different number of cells than the header" % number)
             # csv leaves such a cell's quote marks in it, so the row would be about another security.
-            if any(SPACE_THEN_QUOTE.match(row[place]) for place in places):
+            if '"' in line and any(SPACE_THEN_QUOTE.match(row[place]) for place in places):
                 raise csv.Error("line %d has a space before a quote" % number)
             security, price, haircut, *others = [row[place].strip() for place in places]
             # A blank rating says that the security is unrated. Any other blank says nothing.
