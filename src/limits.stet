@@ -54,8 +54,13 @@ pub fn parse(text: Str) -> Limits {
   rows = records.read<Row>(text)
   _ = records.read<SpelledRow>(text)
   var limits = Limits()
-  for row in rows {
-    if limits.has(row.issuer) { fail InvalidFile { message: "{row.issuer} has two limits" } }
+  for at, row in rows {
+    if limits.has(row.issuer) {
+      // Without this step, the proof needs the longer search.
+      prove any earlier in 0..at { rows[earlier].issuer == row.issuer }
+      fail InvalidFile { message: "{row.issuer} has two limits" }
+    }
+
     limits[row.issuer] = row.limit.units
   }
 
