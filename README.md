@@ -96,19 +96,19 @@ left out if its rounded number would make the amounts too large to count.
 
 All are UTF-8 CSV with a header, and all amounts are in one currency. Other columns are ignored.
 
-A limit, like the amount after `--owed`, is refused if it has more than two digits after the point, even
-zeros, since 500.000 may mean half a million. 500, 500.5 and 500.50 are fine.
-
-Each row is one line, so **a note can't span lines.** A file is refused if any cell holds a line break,
-even in the header or an ignored column, and the message gives the line where that row begins. A ditto
-mark (`"`) opens such a cell. Quoted commas and doubled quote marks are fine.
-
 | File | Columns | |
 |-|-|-|
 | Schedule | `asset_class,rating,min_bp,max_bp` | Both ends are in the band. The rating may be blank. |
 | Limits | `issuer,limit` | The most market value that counts, such as 250000.00. |
 | Pledge | `security,issuer,asset_class,rating,quantity` | A whole number of shares or bonds. |
 | Prices | `security,price,haircut_bp` | The price of one share or one bond, not a percentage of par. |
+
+A limit, like the amount after `--owed`, is refused if it has more than two digits after the point, even
+zeros, since 500.000 may mean half a million. 500, 500.5 and 500.50 are fine.
+
+Each row is one line, so **a note can't span lines.** A file is refused if any cell holds a line break,
+even in the header or an ignored column, and the message gives the line where that row begins. A ditto
+mark (`"`) opens such a cell. Quoted commas and doubled quote marks are fine.
 
 A price file may also have any of the columns `issuer`, `asset_class` and `rating`, which say what a
 security is. A position that differs from them is rejected, and never relabelled. A security whose
@@ -230,7 +230,6 @@ whatever spaces are around their cells, and test/growth.py tries large inputs of
 test/notes.py checks that no note in any of them can make a line vanish.
 test/faulty_python.py tries the guard and the sandbox on Python code that misbehaves.
 test/pricer_test.py cuts a price file at every byte, and joins feeds. test/file_kinds.py puts pipes,
-devices and links among the prices.
-test/owed_model.py compares the returns and top-ups with a plain model's, and
-test/owed_large.py tries them on 100,000 lines of one issuer, with billions of units on each. Both
-do so with and without `--round-to`.
+devices and links among the prices. test/owed_model.py compares the returns and top-ups with a plain
+model's, and test/owed_large.py tries them on 100,000 lines of one issuer, with billions of units on
+each. Both do so with and without `--round-to`.
