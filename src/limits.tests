@@ -24,6 +24,19 @@ test refusal {
   "{header}Acme,92233720368547758.08\n"             => "limit: must be a number with at most 2 decimal places, on line 2"
 }
 
+test "a third digit is named by its own line, below blank rows" {
+  expect refusal("\n{header}Acme,1\n\n{each(",", " ,\u{a0}")}\nBolt,1.000\nCobalt,2.000\n")
+    == "limit: must be a number with at most 2 decimal places, on line 6"
+}
+
+test "a third digit is named after any invalid row, and before a repeated issuer" {
+  expect refusal("{header}Acme,-1.000\n") == "limit: can't be negative, on line 2"
+  expect refusal("{header}Acme,1.000\nBolt,-1\n") == "limit: can't be negative, on line 3"
+  expect refusal("{header}Acme,1.000\n,1\n") == "issuer: can't be blank, on line 3"
+  expect refusal("{header}Acme,1\nAcme,2\nBolt,1.000\n")
+    == "limit: must be a number with at most 2 decimal places, on line 4"
+}
+
 type Digit = Int where 0 <= it <= 9
 type Units = Int where 0 <= it <= 1_000_000_000
 type Zeros = Int where 0 <= it <= 4

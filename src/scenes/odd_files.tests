@@ -59,3 +59,40 @@ test "the files that are typed by hand needn't end with a line end" with scenari
     }
   })
 }
+
+test "a spreadsheet's exports are read, and identical rows each count" with scenarios {
+  with_sample(() => {
+    write_file(
+      "limits",
+      "\u{feff}limit,issuer,note\r\n 500.5 ,\"Bolt, Inc.\",\"the \"\"B\"\" book\"\r\n"
+        + ",,\r\n1000,Acme\u{a0},\r\n",
+    )
+    write_file(
+      "pledge",
+      "\u{feff}quantity,security,issuer,asset_class,rating\r\n50,BOLT,\"Bolt, Inc.\",equity,\r\n"
+        + "\r\n8,B1,Acme,corporate,A\r\n8,B1,Acme,corporate,A\r\n",
+    )
+    expect check(prices: "spreadsheet", owed: "1000.5") == CommandResult {
+      stdout: """
+        Collateral at the prices of 2027-01-07
+
+        Issuer         Limit  Market value  Excess  Haircut  Eligible
+        Bolt, Inc.    500.50        618.50  118.00    87.59    412.91
+        Acme        1,000.00      1,600.00  600.00    50.00    950.00
+        Total                     2,218.50  718.00   137.59  1,362.91
+
+        Rejected: 0 of 3 positions
+
+        Owed: 1,000.50
+        Surplus: 362.41
+
+        All of these can be returned:
+        Security  Issuer      Pledged  Return
+        BOLT      Bolt, Inc.       50      45
+        B1        Acme              8       6
+        Eligible after returns: 1,001.02
+
+        """,
+    }
+  })
+}

@@ -86,3 +86,26 @@ test "a feed that's joined to another isn't read by the other's columns" with sc
     )
   })
 }
+
+test "a limit of 500.000 is refused by its line" with scenarios {
+  with_sample(() => {
+    write_file("limits", "issuer,limit\nBolt,250000.00\nAcme,500.000\n")
+    expect check()
+      == refusal("limits: limit: must be a number with at most 2 decimal places, on line 3")
+  })
+}
+
+test "a security can't be pledged under two issuers" with scenarios {
+  with_sample(() => {
+    write_pledge(["B1,Acme,corporate,A,1000", "B1,Bolt,corporate,A,5"])
+    expect check() == refusal("pledge: the lots of B1 differ in issuer, asset class or rating")
+  })
+}
+
+test "the day before's prices don't stand in for a day that has none" with scenarios {
+  with_sample(() => {
+    write_pledge(["B1,Acme,corporate,A,1000"])
+    expect check(prices: "yesterday-only")
+      == refusal("testdata/yesterday-only: there are no price files for 2027-01-07")
+  })
+}

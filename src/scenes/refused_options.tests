@@ -11,7 +11,7 @@ test "a date that Python can't hold is a bad option" with scenarios {
 
 test "a bad amount is refused by the option's name" with scenarios {
   with_sample(() => {
-    for amount in ["1000.005", "-0.01", "much"] {
+    for amount in ["1000.005", "-0.01", "2.5E+06", "much"] {
       expect check(owed: amount) == refusal(
         "--owed must be zero or more, with at most 2 decimal places, such as 1250.00 (see --help)"
       )

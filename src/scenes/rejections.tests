@@ -1,4 +1,4 @@
-// Which positions are rejected for what the price files say, while the rest are valued.
+// Positions that are rejected, while the rest are valued.
 import server/scenarios
 import /src/main { expect_report, wide_schedule }
 
@@ -103,5 +103,56 @@ test "a price that its file dates to another day doesn't count" with scenarios {
     B1        Acme       1,000  not priced: the price files date it 2026-12-01
     B4        Acme       1,000  not priced: the price files date it 07/01/2027
     B5        Acme       1,000  not priced: the price files date it 2027-01-06
+    """)
+}
+
+test "each rejection has its own reason, and a limit of 0 still counts" with scenarios {
+  rows = [
+    "COBALT,Cobalt,equity,,500",
+    "ACME,ACME,equity,,100",
+    "BOLT-X,Bolt,corporate,,10",
+    "BOLT,Bolt,equity,,{Int.max_value()}",
+    "DUNE,Dune,equity,,40",
+    "BOLT,Bolt,equity,,333",
+    "OLD,Bolt,equity,,7",
+  ]
+  limits_file = "issuer,limit\nTreasury,5000000.00\nAcme,1000000.00\nBolt,250000.00\nDune,0.00\n"
+  expect_report(
+    "yesterday-too",
+    rows,
+    """
+      Issuer       Limit  Market value    Excess  Haircut  Eligible
+      Bolt    250,000.00      4,119.21      0.00   720.87  3,398.34
+      Dune          0.00      1,000.00  1,000.00     0.00      0.00
+      Total                   5,119.21  1,000.00   720.87  3,398.34
+
+      Rejected: 5 of 7 positions
+      Security  Issuer                   Quantity  Reason
+      COBALT    Cobalt                        500  its issuer has no concentration limit
+      ACME      ACME                          100  its issuer has no concentration limit
+      BOLT-X    Bolt                           10  the schedule has no band for unrated corporate
+      BOLT      Bolt    9,223,372,036,854,775,807  its market value is too large to count
+      OLD       Bolt                            7  not priced: it isn't in the price files for 2027-01-07
+      """,
+    files: [("limits", limits_file)],
+  )
+}
+
+test "a bad price or haircut is shown in the reason, up to 40 characters" with scenarios {
+  rows = [
+    "B1,Acme,corporate,A,10", "B2,Acme,corporate,A,10", "B3,Acme,corporate,A,10",
+    "B4,Acme,corporate,A,10", "B5,Acme,corporate,A,10",
+  ]
+  expect_report("bad-numbers", rows, """
+    Issuer         Limit  Market value  Excess  Haircut  Eligible
+    Acme    1,000,000.00      1,000.00    0.00    50.00    950.00
+    Total                     1,000.00    0.00    50.00    950.00
+
+    Rejected: 4 of 5 positions
+    Security  Issuer  Quantity  Reason
+    B1        Acme          10  not priced: the price 'N/A' isn't a number
+    B2        Acme          10  not priced: the haircut '500.0' isn't a whole number
+    B3        Acme          10  not priced: the price 'xxxxxxxxxxxxxxxxxxxxxxxxxxxxxxxxxxxxxxxx...' isn't a number
+    B5        Acme          10  not priced: the price '1,250.00' isn't a number
     """)
 }

@@ -1,6 +1,6 @@
 // What to call for when the pledge doesn't cover what's owed.
-import server/scenarios
-import /src/main { expect_cover, mixed_pledge }
+import server/scenarios { CommandResult, write_file }
+import /src/main { check, expect_cover, mixed_pledge, with_sample }
 
 test "a shortfall of a cent exits with 1" with scenarios {
   expect_cover(mixed_pledge, "2903904.60", 1, """
@@ -54,4 +54,27 @@ test "a security's place among the top-ups is that of its first counted line" wi
     ACME      Acme      533
     BOLT      Bolt    1,956
     """)
+}
+
+test "an empty pledge falls short of a cent" with scenarios {
+  with_sample(() => {
+    write_file("pledge", "security,issuer,asset_class,rating,quantity\n")
+    expect check(owed: "0.01") == CommandResult {
+      exit_code: 1,
+      stdout: """
+        Collateral at the prices of 2027-01-07
+
+        Issuer  Limit  Market value  Excess  Haircut  Eligible
+        Total                  0.00    0.00     0.00      0.00
+
+        Rejected: 0 of 0 positions
+
+        Owed: 0.01
+        Shortfall: 0.01
+
+        No pledged security would cover it alone.
+
+        """,
+    }
+  })
 }
