@@ -1,34 +1,14 @@
 // The most market value that counts from each issuer.
 import csv
-import ./money { Amount, Cents }
+import ./amount { Amount }
+import ./money { Cents }
 import ./records { InvalidFile, Name }
 
 pub type Limits = Map<Text, Cents>
 
-pub type Limit = Amount where it >= 0, "can't be negative"
-
-data Row { issuer: Name, limit: Limit }
+data Row { issuer: Name, limit: Amount }
 
 Row is csv.Csv
-
-// A Decimal drops extra zeros, but 500.000 may mean half a million. So a limit's text has a rule
-// too.
-pub type Spelling = Text
-  where digits_after_point(it) <= 2, "must be a number with at most 2 decimal places"
-
-data SpelledRow { limit: Spelling }
-
-SpelledRow is csv.Csv
-
-const digits = ascii_set("0123456789")
-
-fn digits_after_point(number: Str) -> Int {
-  (_, some(places)) = number.cut('.') else return 0
-  places.skip(0, digits)
-}
-
-// The code and the claims below both take a limit's units for cents.
-claim every limit: Amount { (limit == 1) == (limit.units == 100) }
 
 spec fn names_an_issuer_twice(rows: [Row]) -> Bool {
   any j in 0..rows.size {
@@ -38,7 +18,7 @@ spec fn names_an_issuer_twice(rows: [Row]) -> Bool {
 
 // Whether each row's issuer has that row's limit, and nobody else has one.
 spec fn are_limits_in(rows: [Row], limits: Limits) -> Bool {
-  (every row in rows { limits.get(row.issuer) == row.limit.units })
+  (every row in rows { limits.get(row.issuer) == row.limit.cents })
     and every issuer, _ in limits { rows.any(row => row.issuer == issuer) }
 }
 
@@ -48,11 +28,14 @@ pub fn parse(text: Str) -> Limits {
   }
 
   claim if records.read<Row>(text) returns rows {
-    succeeds == (records.read<SpelledRow>(text) returns _ and not names_an_issuer_twice(rows))
+    fails == (rows.any(row => row.limit.has_extra_digits()) or names_an_issuer_twice(rows))
   }
 
   rows = records.read<Row>(text)
-  _ = records.read<SpelledRow>(text)
+  if rows.find_where(row => row.limit.has_extra_digits()) is some(at) {
+    fail InvalidFile { message: "limit: {amount.wrong_form}, on line {records.line_of(text, at)}" }
+  }
+
   var limits = Limits()
   for at, row in rows {
     if limits.has(row.issuer) {
@@ -61,7 +44,7 @@ pub fn parse(text: Str) -> Limits {
       fail InvalidFile { message: "{row.issuer} has two limits" }
     }
 
-    limits[row.issuer] = row.limit.units
+    limits[row.issuer] = row.limit.cents
   }
 
   limits

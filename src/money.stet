@@ -13,9 +13,6 @@ pub const whole = 10_000
 
 pub type BasisPoints = Int where 0 <= it <= whole
 
-// An amount as people write it, such as 1250.00.
-pub type Amount = Decimal(2)
-
 pub spec fn written(cents: Int) -> [u8] {
   decimal_with_commas(cents / 100) + ['.'] + zero_padded(cents % 100, 2)
 }

@@ -1,3 +1,5 @@
+import ./limits
+
 fn cents_in(text: Str) -> Cents? { Owed.read(text)?.cents }
 
 test cents_in {

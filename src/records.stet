@@ -12,6 +12,17 @@ pub fn read<T: csv.Csv + Owned>(text: Str) -> List<T> {
   csv.decode<T>(trim_cells(text), ',') catch e { fail InvalidFile { message: "{e}" } }
 }
 
+// The line of the row that `read` returned at this index, having skipped any blank ones.
+pub fn line_of(text: Str, index: Int) -> Int {
+  var reader = csv.named_reader(text, ',') catch _ { panic("`read` accepted this text") }
+  var lines = List<Int>()
+  while reader.next() catch _ { panic("`read` accepted this text") } {
+    if reader.row.any(cell => not trim(cell).is_empty()) { lines.push(reader.line) }
+  }
+
+  lines[index]
+}
+
 // csv's own option to do this drops only plain spaces and tabs.
 fn trim_cells(text: Str) -> Text {
   var reader = csv.reader(text, ','), changes = List<csv.Change>()
