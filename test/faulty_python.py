@@ -6,8 +6,9 @@ Stet's own tests can't do this, since a fake isn't allowed to break a guarded cl
 import os
 import pathlib
 import shutil
-import subprocess
 import unittest
+
+from helpers import desk
 
 SAMPLE = pathlib.Path(__file__).resolve().parent.parent / "testdata"
 
@@ -22,8 +23,7 @@ shutil.rmtree(GLUE.parent / "__pycache__")
 def run_with_answer(expression):
     """Values the sample pledge, with this in place of every quote."""
     GLUE.write_text(f"{SOURCE}\nimport os, socket\nPriceBook.quote = lambda self, security, band: {expression}\n")
-    arguments = "--date 2027-01-07 --prices desk/prices --schedule desk/schedule.csv --limits desk/limits.csv"
-    return subprocess.run(["./main", *arguments.split(), "desk/pledge.csv"], capture_output=True, text=True, timeout=60)
+    return desk.run(folder="desk", program="./main", timeout=60)
 
 
 class FaultyPython(unittest.TestCase):

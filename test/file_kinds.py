@@ -4,9 +4,10 @@ import os
 import pathlib
 import shutil
 import socket
-import subprocess
 import tempfile
 import unittest
+
+from helpers import desk
 
 SAMPLE = pathlib.Path(__file__).resolve().parent.parent / "testdata"
 FEED = "2027-01-07-feed.csv"
@@ -42,10 +43,7 @@ def run_with(make, name):
     folder = os.path.relpath(tempfile.mkdtemp(dir="."))
     shutil.copytree(SAMPLE / "prices", folder, dirs_exist_ok=True)
     make(os.path.join(folder, name))
-    return subprocess.run(
-        [os.environ["PROGRAM"], "--date", "2027-01-07", "--prices", folder, "--schedule", SAMPLE / "schedule.csv",
-         "--limits", SAMPLE / "limits.csv", SAMPLE / "pledge.csv"],
-        capture_output=True, text=True, timeout=15)
+    return desk.run(folder=SAMPLE, prices=folder, timeout=15)
 
 
 class FileKinds(unittest.TestCase):

@@ -3,26 +3,19 @@
 
 Neither the time that it takes nor the size of its report may grow with the square of the input.
 """
-import os
-import subprocess
 import unittest
 from collections import namedtuple
 
-from model import write_csv
+from helpers import desk
 
 Lot = namedtuple("Lot", "security issuer asset_class rating quantity", defaults=["A", "Acme", "share", "", 1])
 Quote = namedtuple("Quote", "security price haircut issuer asset_class rating", defaults=["A", 2, 0, "", "", ""])
 
 
 def report_on(lots, quotes, issuers=("Acme",)):
-    os.makedirs("prices", exist_ok=True)
-    write_csv("schedule.csv", "asset_class,rating,min_bp,max_bp", [("share", "", 0, 0)])
-    write_csv("limits.csv", "issuer,limit", ((issuer, 10**9) for issuer in issuers))
-    write_csv("pledge.csv", "security,issuer,asset_class,rating,quantity", lots)
-    write_csv("prices/2027-01-07.csv", "security,price,haircut_bp,issuer,asset_class,rating", quotes)
-
-    arguments = "--date 2027-01-07 --prices prices --schedule schedule.csv --limits limits.csv pledge.csv"
-    return subprocess.check_output([os.environ["PROGRAM"], *arguments.split()], text=True, timeout=60)
+    desk.write_rows(schedule=[("share", "", 0, 0)], limits=[(issuer, 10**9) for issuer in issuers], pledge=lots,
+                    prices={("issuer", "asset_class", "rating"): quotes})
+    return desk.report(timeout=60)
 
 
 class Growth(unittest.TestCase):

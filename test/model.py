@@ -4,15 +4,14 @@
 The last pledge is a large one. To try another size, give its number of positions as an argument.
 """
 import math
-import os
 import random
 import re
-import shutil
-import subprocess
 import sys
 from collections import OrderedDict, namedtuple
 from decimal import ROUND_DOWN, Decimal
 from fractions import Fraction
+
+from helpers import desk
 
 # The security has a row in the price files for each of `rows`, which gives that row's other cells by column.
 Position = namedtuple("Position", "security issuer asset_class rating quantity price haircut rows", defaults=[[{}]])
@@ -37,11 +36,6 @@ def draw_rows(rng, pledged, issuers):
         if rng.random() < 0.4:
             row["date"] = rng.choice(OTHER_DATES if rng.random() < 0.2 else ["2027-01-07", " 2027-01-07 ", "", " "])
     return rows
-
-
-def file_of(columns):
-    """There's a price file for each set of columns."""
-    return "-".join(["2027-01-07", *columns]) + ".csv"
 
 
 def generate(rng, size):
@@ -77,7 +71,7 @@ def reason_to_reject(position, band, limits):
         return f"the schedule has no band for {kind}"
     if position.price is None:
         return "not priced: it isn't in the price files for 2027-01-07"
-    for row in sorted(position.rows, key=file_of):
+    for row in sorted(position.rows, key=desk.price_file):
         date = row.get("date", "").strip()
         if date not in ["", "2027-01-07"]:
             return "not priced: the price files date it " + date[:40] + "..." * (len(date) > 40)
@@ -128,35 +122,20 @@ def model(bands, limits, positions):
     return amounts, rejected
 
 
-def write_csv(path, header, rows):
-    with open(path, "w") as file:
-        print(header, file=file)
-        file.writelines(",".join(map(str, row)) + "\n" for row in rows)
-
-
 def write_inputs(bands, limits, positions):
-    """Returns the command that values them."""
-    shutil.rmtree("prices", ignore_errors=True)
-    os.mkdir("prices")
-    write_csv("schedule.csv", "asset_class,rating,min_bp,max_bp", ((*key, *band) for key, band in bands.items()))
-    write_csv("limits.csv", "issuer,limit", ((key, "%d.%02d" % divmod(cents, 100)) for key, cents in limits.items()))
-    write_csv("pledge.csv", "security,issuer,asset_class,rating,quantity", (position[:5] for position in positions))
-
-    files = {(): []}
+    prices = {(): []}
     for each in positions:
         for row in each.rows if each.price is not None else []:
-            files.setdefault(tuple(row), []).append((each.security, f"{each.price:f}", each.haircut, *row.values()))
-    for columns, rows in files.items():
-        write_csv(f"prices/{file_of(columns)}", ",".join(["security,price,haircut_bp", *columns]), rows)
-
-    arguments = "--date 2027-01-07 --prices prices --schedule schedule.csv --limits limits.csv pledge.csv"
-    return [os.environ["PROGRAM"], *arguments.split()]
+            prices.setdefault(tuple(row), []).append((each.security, f"{each.price:f}", each.haircut, *row.values()))
+    desk.write_rows(schedule=[(*category, *band) for category, band in bands.items()],
+                    limits=[(issuer, "%d.%02d" % divmod(cents, 100)) for issuer, cents in limits.items()],
+                    pledge=[position[:5] for position in positions], prices=prices)
 
 
 def run_program(bands, limits, positions):
     """Returns what `model` does, as read from the program's report."""
-    report = subprocess.check_output(write_inputs(bands, limits, positions), text=True)
-    _, issuers, rejections = report.split("\n\n")
+    write_inputs(bands, limits, positions)
+    _, issuers, rejections = desk.report().split("\n\n")
     rows = [line.split() for line in issuers.splitlines()[1:]]
     amounts = OrderedDict((name, [int(re.sub("[,.]", "", cell)) for cell in cells]) for name, *cells in rows)
     return amounts, [line.split(maxsplit=3) for line in rejections.splitlines()[2:]]

@@ -6,8 +6,9 @@ file is refused by its name and that line.
 """
 import os
 import random
-import subprocess
 import unittest
+
+from helpers import desk
 
 # Every row matters to the report.
 FILES = {
@@ -26,13 +27,8 @@ PAST_THEIR_LINE = ['"', '"', '"', '"see below', '"a\nb"', '"a\rb"', '"a\r\nb"', 
 
 
 def run_program(changed):
-    os.makedirs("prices", exist_ok=True)
-    for path, lines in FILES.items():
-        with open(path, "w", encoding="utf-8", newline="") as file:
-            file.write(changed.get(path, "\n".join(lines) + "\n"))
-
-    arguments = "--date 2027-01-07 --prices prices --schedule schedule.csv --limits limits.csv pledge.csv"
-    return subprocess.run([os.environ["PROGRAM"], *arguments.split()], capture_output=True, encoding="utf-8")
+    desk.write_files({path: changed.get(path, "\n".join(lines) + "\n") for path, lines in FILES.items()})
+    return desk.run()
 
 
 def with_notes(rng, lines, notes):

@@ -14,7 +14,7 @@ rng = random.Random(0)
 LINES = [Position(f"S{n}", "Acme", "bond", "A", rng.randint(10**9, 5 * 10**9),
                   Decimal(rng.randint(10**6, 10**9)).scaleb(-8), rng.randint(0, 10_000)) for n in range(100_000)]
 BANDS, LIMITS = {("bond", "A"): (0, 10_000)}, {"Acme": 10**17}  # About 6.68e16 cents are eligible.
-COMMAND = write_inputs(BANDS, LIMITS, LINES)
+write_inputs(BANDS, LIMITS, LINES)
 
 
 def eligible(pledge):
@@ -28,7 +28,7 @@ def number(cell):
 class LargePledge(unittest.TestCase):
     def test_returns(self):
         owed = 66 * 10**15
-        code, part, _ = run_part(COMMAND, owed)
+        code, part, _ = run_part(owed)
         returned = {security: number(units) for security, _, _, units in map(str.split, part[5:-1])}
         left = [each._replace(quantity=each.quantity - returned.get(each.security, 0)) for each in LINES]
         after = eligible(left)
@@ -41,7 +41,7 @@ class LargePledge(unittest.TestCase):
 
     def test_top_ups(self):
         owed = 67 * 10**15
-        code, part, _ = run_part(COMMAND, owed)
+        code, part, _ = run_part(owed)
         self.assertEqual(code, 1)
         security, _, units = part[-1].split()
         line = LINES[int(security[1:])]
@@ -50,7 +50,7 @@ class LargePledge(unittest.TestCase):
 
     def test_round_returns(self):
         owed, step = 66 * 10**15, 10**6
-        code, part, _ = run_part(COMMAND, owed, step)
+        code, part, _ = run_part(owed, step)
         rows = [row.split() for row in part[5:-1]]
         self.assertEqual([row for row in rows if row[3] != row[2] and number(row[3]) % step], [])
 
@@ -61,7 +61,7 @@ class LargePledge(unittest.TestCase):
 
     def test_round_top_ups(self):
         owed, step = 67 * 10**15, 10**6
-        code, part, _ = run_part(COMMAND, owed, step)
+        code, part, _ = run_part(owed, step)
         self.assertEqual(code, 1)
         rows = [row.split() for row in part[5:]]
         self.assertEqual([row for row in rows if number(row[2]) % step], [])

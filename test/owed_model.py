@@ -4,10 +4,10 @@
 The model values the whole pledge afresh for every quantity that it tries.
 """
 import random
-import subprocess
 import unittest
 from bisect import bisect_left
 
+from helpers import desk
 from model import generate, model, reason_to_reject, write_inputs
 
 MOST = 2**63 - 1
@@ -70,10 +70,10 @@ def model_part(bands, limits, positions, owed, step=1):
                *(table if rows else ["No pledged security would cover it alone."])]
 
 
-def run_part(command, owed, step=None):
+def run_part(owed, step=None):
     """Returns what `model_part` does, and the report above the new part."""
     options = ["--owed", money(owed).replace(",", ""), *(["--round-to", str(step)] if step else [])]
-    done = subprocess.run([*command, *options], capture_output=True, text=True, timeout=60)
+    done = desk.run(*options, timeout=60)
     report, start, rest = done.stdout.partition("\nOwed: ")
     return done.returncode, [" ".join(line.split()) for line in (start[1:] + rest).splitlines()], report
 
@@ -88,17 +88,17 @@ class OwedModel(unittest.TestCase):
                 if issuer in limits:
                     limits[issuer] = rng.randint(0, amounts[1] * 2)
 
-            command = write_inputs(bands, limits, positions)
-            report = subprocess.check_output(command, text=True)
+            write_inputs(bands, limits, positions)
+            report = desk.report()
             eligible = total(bands, limits, positions)[1]
             for owed in [rng.choice([eligible, rng.randint(0, eligible), rng.randint(0, eligible)]),
                          eligible + 1 + rng.randint(0, eligible // rng.choice([3, 100]))]:
                 with self.subTest(seed=seed, owed=owed):
-                    self.assertEqual(run_part(command, owed), (*model_part(bands, limits, positions, owed), report))
+                    self.assertEqual(run_part(owed), (*model_part(bands, limits, positions, owed), report))
 
                 step = [1, 2, 7, 25, 100, 1000, 10**15][seed % 7]
                 with self.subTest(seed=seed, owed=owed, step=step):
-                    self.assertEqual(run_part(command, owed, step),
+                    self.assertEqual(run_part(owed, step),
                                      (*model_part(bands, limits, positions, owed, step), report))
 
 

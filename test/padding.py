@@ -4,11 +4,11 @@
 Stet reads three of them and Python the fourth, and a name has to mean the same to both.
 """
 import itertools
-import os
 import random
-import subprocess
 import sys
 import unittest
+
+from helpers import desk
 
 # No cell may hold a line break, which notes.py tests.
 SPACES = [chr(code) for code in range(sys.maxunicode + 1) if chr(code).isspace() and chr(code) not in "\r\n"]
@@ -32,14 +32,12 @@ FILES = {
 
 def run_program(spell):
     """Returns the exit code and the report, with each cell written as spell(path, row, column, cell)."""
-    os.makedirs("prices", exist_ok=True)
-    for path, rows in FILES.items():
-        with open(path, "w", encoding="utf-8", newline="") as file:
-            for row, cells in enumerate(rows):
-                file.write(",".join(spell(path, row, column, cell) for column, cell in enumerate(cells)) + "\n")
+    def line(path, row, cells):
+        return ",".join(spell(path, row, column, cell) for column, cell in enumerate(cells)) + "\n"
 
-    arguments = "--date 2027-01-07 --prices prices --schedule schedule.csv --limits limits.csv pledge.csv"
-    done = subprocess.run([os.environ["PROGRAM"], *arguments.split()], capture_output=True, encoding="utf-8")
+    desk.write_files({path: "".join(line(path, row, cells) for row, cells in enumerate(rows))
+                      for path, rows in FILES.items()})
+    done = desk.run()
     return done.returncode, done.stdout
 
 
