@@ -7,7 +7,8 @@ import random
 import unittest
 from decimal import Decimal
 
-from model import Position, run_program
+from helpers.positions import Position
+from helpers.reports import run_program
 
 PLACES = 10
 BANDS = {("bond", "A"): (0, 10_000)}

@@ -1,14 +1,15 @@
 #!/usr/bin/env python3
 """Gives the built program, $PROGRAM, 100,000 lines of one issuer, with every haircut and billions of units on each.
 
-owed_model.py's search would take far too long here, so the model only values what the program suggests.
+The plain model's search would take far too long here, so it only values what the program suggests.
 """
 import random
 import unittest
 from decimal import Decimal
 
-from model import Position, write_inputs
-from owed_model import money, run_part, total, with_quantity
+from helpers.plain_model import money, total, with_quantity
+from helpers.positions import Position, write_inputs
+from helpers.reports import run_part
 
 rng = random.Random(0)
 LINES = [Position(f"S{n}", "Acme", "bond", "A", rng.randint(10**9, 5 * 10**9),
