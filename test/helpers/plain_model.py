@@ -84,44 +84,55 @@ def with_quantity(positions, at, quantity):
     return positions[:at] + [positions[at]._replace(quantity=quantity)] + positions[at + 1:]
 
 
-def nearest(units, step):
-    """A half goes up."""
-    return (2 * units + step) // (2 * step) * step
+def covers(bands, limits, pledge, owed):
+    return total(bands, limits, pledge)[1] >= owed
+
+
+def model_returns(bands, limits, counted, owed, step):
+    """Each position, highest haircut first, goes back whole if that leaves cover, or else by the most steps that do."""
+    left, rows = sorted(counted, key=lambda each: -each.haircut), []
+    for at, each in enumerate(list(left)):
+        def can_return(units):
+            return covers(bands, limits, with_quantity(left, at, each.quantity - units), owed)
+
+        if can_return(each.quantity):
+            returned = each.quantity
+        else:
+            multiples = range(0, each.quantity, step)[::-1]
+            returned = multiples[bisect_left(multiples, True, key=can_return)]
+        left = with_quantity(left, at, each.quantity - returned)
+        if returned:
+            rows.append(f"{each.security} {each.issuer} {each.quantity:,} {returned:,}")
+
+    if not rows:
+        return ["Nothing can be returned."]
+    return ["All of these can be returned:", "Security Issuer Pledged Return", *rows,
+            f"Eligible after returns: {money(total(bands, limits, left)[1])}"]
+
+
+def model_top_ups(bands, limits, counted, owed, step):
+    """Each security's is the fewest steps that cover as a new position, unless that's too large to count."""
+    rows, multiples = [], range(step, MOST + 1, step)
+    for each in {each.security: each for each in counted}.values():
+        def topped_up(units):
+            return counted + [each._replace(quantity=units)]
+
+        first = bisect_left(multiples, True, key=lambda units: covers(bands, limits, topped_up(units), owed))
+        if first < len(multiples) and total(bands, limits, topped_up(multiples[first]))[0] <= MOST:
+            rows.append(f"{each.security} {each.issuer} {multiples[first]:,}")
+
+    if not rows:
+        return ["No pledged security would cover it alone."]
+    return ["Any one of these would cover it:", "Security Issuer Add", *rows]
 
 
 def model_part(bands, limits, positions, owed, step=1):
-    """Returns the exit code, and the lines of the new part with single spaces."""
-    def covers(pledge):
-        return total(bands, limits, pledge)[1] >= owed
-
+    """Returns the exit code, and the lines that --owed adds, with single spaces."""
     counted = [each for each in positions
                if not reason_to_reject(each, bands.get((each.asset_class, each.rating)), limits)]
-    surplus, rows = total(bands, limits, positions)[1] - owed, []
+    surplus = total(bands, limits, positions)[1] - owed
     if surplus >= 0:
-        left = sorted(counted, key=lambda each: -each.haircut)
-        for at, each in enumerate(list(left)):
-            kept = bisect_left(range(each.quantity), True, key=lambda units: covers(with_quantity(left, at, units)))
-            if kept > 0:
-                returned = nearest(each.quantity - kept, step)
-                if returned > each.quantity or not covers(with_quantity(left, at, each.quantity - returned)):
-                    returned -= step  # Rule 11 in NOTES.md comes first.
-                kept = each.quantity - returned
-            left = with_quantity(left, at, kept)
-            if kept < each.quantity:
-                rows.append(f"{each.security} {each.issuer} {each.quantity:,} {each.quantity - kept:,}")
-        table = ["All of these can be returned:", "Security Issuer Pledged Return", *rows,
-                 f"Eligible after returns: {money(total(bands, limits, left)[1])}"]
         return 0, [f"Owed: {money(owed)}", f"Surplus: {money(surplus)}", "",
-                   *(table if rows else ["Nothing can be returned."])]
-
-    for each in {each.security: each for each in counted}.values():
-        units = bisect_left(range(MOST), True, key=lambda units: covers(counted + [each._replace(quantity=units)]))
-        units = max(nearest(units, step), step)
-        if not covers(counted + [each._replace(quantity=units)]):
-            units += step  # Rule 12 in NOTES.md comes first.
-        market_value, eligible = total(bands, limits, counted + [each._replace(quantity=units)])
-        if eligible >= owed and market_value <= MOST:
-            rows.append(f"{each.security} {each.issuer} {units:,}")
-    table = ["Any one of these would cover it:", "Security Issuer Add", *rows]
+                   *model_returns(bands, limits, counted, owed, step)]
     return 1, [f"Owed: {money(owed)}", f"Shortfall: {money(-surplus)}", "",
-               *(table if rows else ["No pledged security would cover it alone."])]
+               *model_top_ups(bands, limits, counted, owed, step)]
