@@ -27,10 +27,13 @@ def number(cell):
 
 
 class LargePledge(unittest.TestCase):
-    def test_returns(self):
-        owed = 66 * 10**15
-        code, part, _ = run_part(owed)
-        returned = {security: number(units) for security, _, _, units in map(str.split, part[5:-1])}
+    def check_returns(self, round_to):
+        owed, step = 66 * 10**15, round_to or 1
+        code, part, _ = run_part(owed, round_to)
+        rows = [row.split() for row in part[5:-1]]
+        self.assertEqual([row for row in rows if row[3] != row[2] and number(row[3]) % step], [])
+
+        returned = {security: number(units) for security, _, _, units in rows}
         left = [each._replace(quantity=each.quantity - returned.get(each.security, 0)) for each in LINES]
         after = eligible(left)
         self.assertEqual((code, part[-1]), (0, f"Eligible after returns: {money(after)}"))
@@ -38,31 +41,11 @@ class LargePledge(unittest.TestCase):
 
         cheapest = min((at for at, each in enumerate(left) if each.quantity),
                        key=lambda at: left[at].price * (10_000 - left[at].haircut))
-        self.assertLess(eligible(with_quantity(left, cheapest, left[cheapest].quantity - 1)), owed)
+        self.assertLess(eligible(with_quantity(left, cheapest, max(left[cheapest].quantity - step, 0))), owed)
 
-    def test_top_ups(self):
-        owed = 67 * 10**15
-        code, part, _ = run_part(owed)
-        self.assertEqual(code, 1)
-        security, _, units = part[-1].split()
-        line = LINES[int(security[1:])]
-        self.assertGreaterEqual(eligible(LINES + [line._replace(quantity=number(units))]), owed)
-        self.assertLess(eligible(LINES + [line._replace(quantity=number(units) - 1)]), owed)
-
-    def test_round_returns(self):
-        owed, step = 66 * 10**15, 10**6
-        code, part, _ = run_part(owed, step)
-        rows = [row.split() for row in part[5:-1]]
-        self.assertEqual([row for row in rows if row[3] != row[2] and number(row[3]) % step], [])
-
-        returned = {security: number(units) for security, _, _, units in rows}
-        after = eligible([each._replace(quantity=each.quantity - returned.get(each.security, 0)) for each in LINES])
-        self.assertEqual((code, part[-1]), (0, f"Eligible after returns: {money(after)}"))
-        self.assertGreaterEqual(after, owed)
-
-    def test_round_top_ups(self):
-        owed, step = 67 * 10**15, 10**6
-        code, part, _ = run_part(owed, step)
+    def check_top_ups(self, round_to):
+        owed, step = 67 * 10**15, round_to or 1
+        code, part, _ = run_part(owed, round_to)
         self.assertEqual(code, 1)
         rows = [row.split() for row in part[5:]]
         self.assertEqual([row for row in rows if number(row[2]) % step], [])
@@ -71,6 +54,18 @@ class LargePledge(unittest.TestCase):
         line = LINES[int(security[1:])]
         self.assertGreaterEqual(eligible(LINES + [line._replace(quantity=number(units))]), owed)
         self.assertLess(eligible(LINES + [line._replace(quantity=number(units) - step)]), owed)
+
+    def test_returns(self):
+        self.check_returns(round_to=None)
+
+    def test_round_returns(self):
+        self.check_returns(round_to=10**6)
+
+    def test_top_ups(self):
+        self.check_top_ups(round_to=None)
+
+    def test_round_top_ups(self):
+        self.check_top_ups(round_to=10**6)
 
 
 unittest.main()
