@@ -1,9 +1,9 @@
 import ./limits { Limits }
 import ./money { one_cent }
-import ./pledges { Few }
+import ./cover_helpers { Few }
 
 fn returns_from(lots: [Lot], issuer_limits: Limits, owed: Cents, step: Step = 1) -> Returns {
-  find(lots, pledges.assess(lots, issuer_limits), owed, step)
+  find(lots, cover_helpers.assess(lots, issuer_limits), owed, step)
 }
 
 fn one_fewer(lots: [Lot], at: Int) -> List<Lot> {
@@ -18,18 +18,19 @@ test "the returns are those of taking out a unit at a time" (
   surplus: Few,
 ) {
   (lots, issuer_limits) =
-    (pledges.lots_from(drawn.first_items(12)), pledges.limits_from(drawn_limits))
-  owed = max(pledges.eligible(lots, issuer_limits) - surplus * surplus, 0)
+    (cover_helpers.lots_from(drawn.first_items(12)), cover_helpers.limits_from(drawn_limits))
+  owed = max(cover_helpers.eligible(lots, issuer_limits) - surplus * surplus, 0)
   var left = lots.sorted_by(each => whole - each.haircut)
   for at in 0..left.size {
-    while left[at].quantity > 0 and pledges.eligible(one_fewer(left, at), issuer_limits) >= owed {
+    while left[at].quantity > 0
+        and cover_helpers.eligible(one_fewer(left, at), issuer_limits) >= owed {
       left[at].quantity -= 1
     }
   }
 
   found = returns_from(lots, issuer_limits, owed)
   expect found.lines.map(line => Lot { ..line.lot, quantity: line.kept }) == left
-  expect found.eligible_after == pledges.eligible(left, issuer_limits)
+  expect found.eligible_after == cover_helpers.eligible(left, issuer_limits)
 }
 
 test "each round return is the whole line, or else the largest multiple that leaves cover" (
@@ -39,21 +40,22 @@ test "each round return is the whole line, or else the largest multiple that lea
   drawn_step: Few,
 ) {
   (lots, issuer_limits) =
-    (pledges.lots_from(drawn.first_items(12)), pledges.limits_from(drawn_limits))
-  (owed, step) = (max(pledges.eligible(lots, issuer_limits) - surplus * surplus, 0), drawn_step + 2)
+    (cover_helpers.lots_from(drawn.first_items(12)), cover_helpers.limits_from(drawn_limits))
+  (owed, step) =
+    (max(cover_helpers.eligible(lots, issuer_limits) - surplus * surplus, 0), drawn_step + 2)
   var left = lots.sorted_by(each => whole - each.haircut)
   for at in 0..left.size {
     pledged = left[at].quantity
     for returned in reverse 0..=pledged {
       if returned < pledged and returned % step != 0 { continue }
       left[at].quantity = pledged - returned
-      if pledges.eligible(left, issuer_limits) >= owed { break }
+      if cover_helpers.eligible(left, issuer_limits) >= owed { break }
     }
   }
 
   found = returns_from(lots, issuer_limits, owed, step)
   expect found.lines.map(line => Lot { ..line.lot, quantity: line.kept }) == left
-  expect found.eligible_after == pledges.eligible(left, issuer_limits)
+  expect found.eligible_after == cover_helpers.eligible(left, issuer_limits)
 }
 
 test "the excess of a line that had to stay takes the place of a later line's units" {

@@ -1,6 +1,6 @@
 import ./limits { Limits }
 import ./money { one_cent }
-import ./pledges { Few }
+import ./cover_helpers { Few }
 
 fn units_to_add(
   lots: [Lot],
@@ -8,7 +8,7 @@ fn units_to_add(
   owed: Cents,
   step: Step = 1,
 ) -> List<(Text, Int)> {
-  find(lots, pledges.assess(lots, issuer_limits), owed, step)
+  find(lots, cover_helpers.assess(lots, issuer_limits), owed, step)
     .map(each => (each.lot.security, each.units))
 }
 
@@ -18,13 +18,13 @@ test "each top-up is the first number of units that covers" (
   extra_owed: Few,
 ) {
   (lots, issuer_limits) =
-    (pledges.lots_from(drawn.first_items(8)), pledges.limits_from(drawn_limits))
-  owed = pledges.eligible(lots, issuer_limits) + 1 + extra_owed * extra_owed
+    (cover_helpers.lots_from(drawn.first_items(8)), cover_helpers.limits_from(drawn_limits))
+  owed = cover_helpers.eligible(lots, issuer_limits) + 1 + extra_owed * extra_owed
   var expected = List<(Text, Int)>()
   for security, own in lots.group_by(each => each.security) {
     // A unit is worth at least a cent, so the last of these fills any limit.
     for quantity in 1..=255 {
-      if pledges.eligible(lots + [Lot { ..own[0], quantity }], issuer_limits) >= owed {
+      if cover_helpers.eligible(lots + [Lot { ..own[0], quantity }], issuer_limits) >= owed {
         expected.push((security, quantity))
         break
       }
@@ -41,13 +41,13 @@ test "each round top-up is the first multiple that covers" (
   drawn_step: Few,
 ) {
   (lots, issuer_limits) =
-    (pledges.lots_from(drawn.first_items(8)), pledges.limits_from(drawn_limits))
+    (cover_helpers.lots_from(drawn.first_items(8)), cover_helpers.limits_from(drawn_limits))
   (owed, step) =
-    (pledges.eligible(lots, issuer_limits) + 1 + extra_owed * extra_owed, drawn_step + 2)
+    (cover_helpers.eligible(lots, issuer_limits) + 1 + extra_owed * extra_owed, drawn_step + 2)
   var expected = List<(Text, Int)>()
   for security, own in lots.group_by(each => each.security) {
     for steps in 1..=255.ceil_div(step) {
-      if pledges.eligible(lots + [Lot { ..own[0], quantity: steps * step }], issuer_limits)
+      if cover_helpers.eligible(lots + [Lot { ..own[0], quantity: steps * step }], issuer_limits)
           >= owed {
         expected.push((security, steps * step))
         break
