@@ -4,14 +4,9 @@
 part proofs/ladder
 
 import ./money { BasisPoints, Cents, whole }
-import ./valuation { ExactHolding, Holding, as_exact, exact_eligible, value_up_to }
-
-pub spec fn exact_value(holdings: [ExactHolding]) -> Int {
-  holdings.sum(holding => holding.market_value)
-}
-
-spec fn exact_worth(holdings: [ExactHolding]) -> Int {
-  holdings.sum(holding => holding.market_value * (10_000 - holding.haircut))
+import ./valuation {
+  ExactHolding, Holding, are_in_range, as_exact, exact_eligible, exact_value, exact_worth,
+  value_up_to,
 }
 
 // One issuer's holdings, with the highest haircut first, which is the order that they're set aside
@@ -51,7 +46,7 @@ pub fn Ladder.worth_with(self, extra: Holding, limit: Cents) -> i128 {
   proof value_of_lower(@held(), higher, extra.haircut)
   lower_value = @values[@holdings.size] - @values[higher]
   kept = Cents(min(max(limit - lower_value, 0), extra.market_value))
-  proof extra_gets_what_is_left(@held(), as_exact(extra), limit, kept)
+  proof valuation.extra_gets_what_is_left(@held(), as_exact(extra), limit, kept)
   worth_of(kept, extra.haircut) + @worth(limit - kept)
 }
 
@@ -61,7 +56,7 @@ fn Ladder.worth(self, limit: Cents) -> i128 {
   count = @holdings.size
   excess = @values[count] - limit
   prove @held()[..count] == @held()
-  proof all_count_under_the_limit(@held(), limit)
+  proof valuation.all_count_under_the_limit(@held(), limit)
   if excess <= 0 { return @worths[count] }
 
   // The excess reaches this many holdings, and the last of them may remain in part.

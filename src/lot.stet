@@ -2,10 +2,10 @@
 part proofs/lot
 
 import ./assessment { Assessment, Exposure, counted_for, value_counted }
-import ./ladder { Ladder, are_in_range }
+import ./ladder { Ladder }
 import ./money { BasisPoints, Cents, Price, one_cent }
 import ./screening { Screened, keep_their_prices }
-import ./valuation { ExactHolding, Holding, as_exact, exact_eligible, value_up_to }
+import ./valuation { ExactHolding, Holding, are_in_range, as_exact, exact_eligible }
 
 // A number of shares or bonds, which may be none.
 pub type Units = Int where it >= 0

@@ -2,10 +2,10 @@
 part proofs/returns
 
 import ./assessment { Assessment, Exposure }
-import ./ladder { Ladder, are_in_range, exact_value, worth_of }
+import ./ladder { Ladder, worth_of }
 import ./lot { Lot, Step, Units, eligible_for, eligible_total, held_by, is_assessment_of }
 import ./money { Cents, whole }
-import ./valuation { ExactHolding, exact_eligible }
+import ./valuation { ExactHolding, are_in_range, exact_eligible, exact_value }
 
 // The lot is as it was pledged, and `kept` of its units have to stay.
 pub data Return { lot: Lot, kept: Units }
@@ -194,7 +194,7 @@ fn bases_below(ordered: [Lot], assessed: Assessment) -> List<Base> {
     }
 
     base = latest.get(each.issuer) else Base { worth: 0, room: assessed.issuers[each.issuer].limit }
-    proof ladder.nothing_is_eligible([], base.room)
+    proof valuation.nothing_is_eligible([], base.room)
     prove is_base_of(base, each.issuer, ordered[at + 1..], assessed.issuers)
     bases[at] = base
     counted = min(each.holding(each.quantity).market_value, base.room)

@@ -143,7 +143,7 @@ fn fewest_units(
       == (exact_eligible(pledged.held() + [first.with_quantity(units).exact()], exposure.limit)
         < needed)
   } by {
-    ladder.eligible_is_not_negative(
+    valuation.eligible_is_not_negative(
       pledged.held() + [first.with_quantity(units).exact()],
       exposure.limit,
     )

@@ -1,7 +1,7 @@
 // Values one issuer's collateral: first the concentration limit, and then the haircuts.
 must only panic explicitly
 
-part proofs/valuation
+part proofs/exact_eligible, proofs/valuation
 
 import ./money { BasisPoints, Cents, whole }
 
@@ -29,6 +29,14 @@ pub spec data ExactHolding { market_value: Int, haircut: Int }
 
 pub spec fn as_exact(holding: Holding) -> ExactHolding {
   ExactHolding { market_value: holding.market_value, haircut: holding.haircut }
+}
+
+pub spec fn exact_value(holdings: [ExactHolding]) -> Int {
+  holdings.sum(holding => holding.market_value)
+}
+
+pub spec fn exact_worth(holdings: [ExactHolding]) -> Int {
+  holdings.sum(holding => holding.market_value * (10_000 - holding.haircut))
 }
 
 // The market value of the holdings whose haircut is this or lower.
@@ -70,7 +78,7 @@ pub fn value(holdings: [Holding], limit: Cents) -> Valuation {
 
   lowest_first = holdings.sorted_by(holding => holding.haircut)
   var market_value: Cents = 0, remainder: Cents = 0, haircut_value: i128 = 0
-  proof nothing_is_eligible(limit)
+  proof nothing_is_eligible([], limit)
   for at, holding in lowest_first {
     invariant market_value == market_value_of(lowest_first[..at])
     invariant remainder == min(market_value, limit)
@@ -78,15 +86,15 @@ pub fn value(holdings: [Holding], limit: Cents) -> Valuation {
     invariant 0 <= haircut_value <= remainder * 10_000
     invariant haircut_value <= exact_haircut_value(lowest_first[..at])
 
-    proof highest_haircut_gets_what_is_left(lowest_first[..at], holding, limit)
     prove lowest_first[..at + 1] == lowest_first[..at] + [holding]
     market_value = add(market_value, holding.market_value)
     kept = min(holding.market_value, limit - remainder)
+    proof next_holding_adds(lowest_first[..at], holding, limit, kept)
     remainder += kept
     haircut_value += i128(kept) * (whole - holding.haircut)
   }
 
-  proof order_is_ignored(lowest_first, holdings, limit)
+  proof order_is_ignored(lowest_first.map(as_exact), holdings.map(as_exact), limit)
   eligible = Int(haircut_value / whole)
   Valuation {
     market_value,
@@ -100,14 +108,16 @@ pub proof fn order_changes_no_amount(a: [Holding], b: [Holding], limit: Cents) {
   require is_permutation(a, b), market_value_of(a) <= Int.max_value()
   claim value(a, limit) == value(b, limit)
 
-  order_is_ignored(a, b, limit)
+  order_is_ignored(a.map(as_exact), b.map(as_exact), limit)
 }
 
 pub proof fn another_holding_never_lowers_eligible(holdings: [Holding], at: Int, limit: Cents) {
   require 0 <= at < holdings.size, market_value_of(holdings) <= Int.max_value()
   claim value(holdings.without(at), limit).eligible <= value(holdings, limit).eligible
 
-  removing_never_adds(holdings, at, limit)
+  prove holdings.without(at).map(as_exact) == holdings.map(as_exact).without(at)
+
+  removing_never_adds(holdings.map(as_exact), at, limit)
 }
 
 pub proof fn more_market_value_never_lowers_eligible(
@@ -123,7 +133,7 @@ pub proof fn more_market_value_never_lowers_eligible(
   claim value(less, limit).eligible <= value(more, limit).eligible
 
   market_value_grows(less, more)
-  exact_eligible_grows(less, more.map(as_exact), 1, limit)
+  exact_eligible_grows(less.map(as_exact), more.map(as_exact), 1, limit)
 }
 
 // Rounding market values down, by any amount, never makes more eligible than the exact ones would.
@@ -142,7 +152,7 @@ pub proof fn rounding_never_raises_eligible(
 
   claim value(rounded, limit).eligible * 10_000 * parts <= exact_eligible(exact, limit * parts)
 
-  exact_eligible_grows(rounded, exact, parts, limit)
+  exact_eligible_grows(rounded.map(as_exact), exact, parts, limit)
 }
 
 pub fn total(valuations: [Valuation]) -> Valuation {

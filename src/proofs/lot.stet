@@ -12,11 +12,6 @@ pub proof fn haircuts_are_at_least(haircut: Int, issuer: Text, lots: [Lot]) {
   claim every holding in held_by(issuer, lots) { holding.haircut >= haircut }
 }
 
-pub proof fn order_is_ignored(a: [ExactHolding], b: [ExactHolding], limit: Int) {
-  require is_permutation(a, b)
-  claim exact_eligible(a, limit) == exact_eligible(b, limit)
-}
-
 // Putting a lot in changes only its own issuer's part of the total.
 pub proof fn other_issuers_stay(
   earlier: [Lot],
@@ -52,7 +47,12 @@ pub proof fn empty_lots_add_nothing(lots: [Lot], issuers: Map<Text, Exposure>) {
       eligible_for(entry.key, lots + [empty], entry.value.limit)
         == eligible_for(entry.key, lots, entry.value.limit)
     } by {
-      ladder.extra_gets_what_is_left(held_by(entry.key, lots), empty.exact(), entry.value.limit, 0)
+      valuation.extra_gets_what_is_left(
+        held_by(entry.key, lots),
+        empty.exact(),
+        entry.value.limit,
+        0,
+      )
     }
   }
 }
@@ -64,13 +64,13 @@ pub spec fn is_part_of(less: [Lot], more: [Lot]) -> Bool {
   }
 }
 
-proof fn value_up_to_grows(haircut: Int, issuer: Text, less: [Lot], more: [Lot]) {
+proof fn holdings_grow(issuer: Text, less: [Lot], more: [Lot]) {
   require is_part_of(less, more)
-  claim value_up_to(haircut, held_by(issuer, less)) <= value_up_to(haircut, held_by(issuer, more))
+  claim valuation.is_at_most(held_by(issuer, less), held_by(issuer, more), 1)
 
   if less.size > 0 {
     last = less.size - 1
-    value_up_to_grows(haircut, issuer, less[..last], more[..last])
+    holdings_grow(issuer, less[..last], more[..last])
     prove less == less[..last] + [less[last]] and more == more[..last] + [more[last]]
     prove less[last].exact().market_value <= more[last].exact().market_value
   }
@@ -80,11 +80,8 @@ proof fn eligible_for_grows(issuer: Text, less: [Lot], more: [Lot], limit: Int) 
   require is_part_of(less, more)
   claim eligible_for(issuer, less, limit) <= eligible_for(issuer, more, limit)
 
-  prove every haircut in range_list(0, 10_000) {
-    value_up_to(haircut, held_by(issuer, less)) <= value_up_to(haircut, held_by(issuer, more))
-  } by {
-    value_up_to_grows(haircut, issuer, less, more)
-  }
+  holdings_grow(issuer, less, more)
+  valuation.exact_eligible_grows(held_by(issuer, less), held_by(issuer, more), 1, limit)
 }
 
 pub proof fn eligible_total_grows(less: [Lot], more: [Lot], issuers: Map<Text, Exposure>) {

@@ -67,7 +67,7 @@ proof fn later_lots_fill_first(
   claim exact_eligible(higher + held_by(current.issuer, later), limit)
     == exact_eligible(held_by(current.issuer, later), limit) + exact_eligible(higher, room)
 
-  ladder.lower_haircuts_fill_first(higher, held_by(current.issuer, later), limit, room)
+  valuation.lower_haircuts_fill_first(higher, held_by(current.issuer, later), limit, room)
 }
 
 proof fn lot_goes_on_its_base(current: Lot, later: [Lot], limit: Int, room: Int, counted: Int) {
@@ -81,9 +81,12 @@ proof fn lot_goes_on_its_base(current: Lot, later: [Lot], limit: Int, room: Int,
   prove held_by(current.issuer, [current] + later)
     == [current.exact()] + held_by(current.issuer, later)
 
-  later_lots_fill_first([current.exact()], current, later, limit, room)
-  ladder.extra_gets_what_is_left([], current.exact(), room, counted)
-  ladder.nothing_is_eligible([], room - counted)
+  valuation.highest_haircut_gets_what_is_left(
+    current.exact(),
+    held_by(current.issuer, later),
+    limit,
+    counted,
+  )
 }
 
 spec fn comes_between(earlier: [Lot], current: Lot, later: [Lot]) -> Bool {

@@ -52,7 +52,7 @@ proof fn total_with_is_the_total(
 
   added = like.with_quantity(units)
   lot.other_issuers_stay(lots, added, [], assessed.issuers)
-  lot.order_is_ignored(
+  valuation.order_is_ignored(
     held + [added.exact()],
     held_by(like.issuer, lots) + [added.exact()],
     assessed.issuers[like.issuer].limit,
