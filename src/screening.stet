@@ -110,7 +110,9 @@ spec fn is_verdict_on(
   }
 }
 
-// Whether each counted position's market value comes from the price that's kept with it.
+// Whether each counted position's market value comes from the price that's kept with it. This is
+// the part of `is_verdict_on` that the proofs about lots need. They can't use the whole, which is
+// about calls to Python that only `screen_all`'s claims can see.
 pub spec fn keep_their_prices(positions: [Screened]) -> Bool {
   every each in positions {
     if each.verdict is :counted(holding, price) {
@@ -125,12 +127,20 @@ pub fn screen_all(
   issuer_limits: Limits,
   book: PriceBook,
 ) -> List<Screened> {
+  // This is the whole rule.
   claim result.map(each => each.position) == positions
-  claim keep_their_prices(result)
   claim every each in result {
     is_verdict_on(each.position, each.verdict, bands, issuer_limits)
   }
 
+  // The module is asked once about each position that has a band, and about no other.
+  claim Pricing.quote.calls.size
+    == positions.count(position => band_for(position, bands) is not none)
+
+  claim keep_their_prices(result)
+
+  // The rest are harms, which are worded apart from the rule in case it's wrong.
+  //
   // Nothing counts with a haircut that the schedule doesn't allow, or with no limit to hold it to.
   claim every each in result {
     if each.verdict is :counted(holding, _) {
@@ -156,10 +166,6 @@ pub fn screen_all(
     }
   }
 
-  // The module is asked once about each position that has a band, and about no other.
-  claim Pricing.quote.calls.size
-    == positions.count(position => band_for(position, bands) is not none)
-
   positions.map(position => Screened {
     position,
     verdict: screen(position, bands, issuer_limits, book),
@@ -167,29 +173,7 @@ pub fn screen_all(
 }
 
 fn screen(position: Position, bands: Schedule, issuer_limits: Limits, book: PriceBook) -> Verdict {
-  // What's counted is what the module answered for this security. Only the line's value is rounded.
-  claim if result is :counted(holding, counted_price) {
-    any Pricing.quote(_, security, _) returned quote {
-      security == position.security
-        and quote is :in_band(price, haircut, _)
-        and counted_price == price
-        and holding.haircut == haircut
-        and price >= 1_000_000
-        and holding.market_value == price * position.quantity / 1_000_000
-    }
-  }
-
-  // A position with nothing wrong with it is never rejected.
-  claim if bands.has(position.category()) { Pricing.quote called }
-  claim every Pricing.quote(_, _, _) returned quote {
-    if quote is :in_band(price, _, labels)
-        and is_borne_out(position, labels)
-        and price >= 1_000_000
-        and price * position.quantity / 1_000_000 <= Int.max_value()
-        and issuer_limits.has(position.issuer) {
-      result is :counted(_, _)
-    }
-  }
+  claim is_verdict_on(position, result, bands, issuer_limits)
 
   band = bands.get(position.category()) else return :rejected(:no_band)
   match book.quote(position.security, band) {
