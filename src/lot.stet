@@ -3,7 +3,7 @@ part proofs/lot
 
 import ./assessment { Assessment, Exposure, counted_for, value_counted }
 import ./ladder { Ladder }
-import ./money { BasisPoints, Cents, Price, one_cent }
+import ./money { BasisPoints, Cents, Price, millionths_per_cent, one_cent }
 import ./screening { Screened, keep_their_prices }
 import ./valuation { ExactHolding, Holding, are_in_range, as_exact, exact_eligible }
 
@@ -22,7 +22,7 @@ pub spec fn Lot.with_quantity(self, quantity: Units) -> Lot { Lot { ..self, quan
 pub spec fn Lot.exact(self) -> ExactHolding {
   claim result.market_value >= 0
 
-  ExactHolding { market_value: @price * @quantity / 1_000_000, haircut: @haircut }
+  ExactHolding { market_value: @price * @quantity / millionths_per_cent(), haircut: @haircut }
 }
 
 pub spec fn market_value_of(lots: [Lot]) -> Int { lots.sum(each => each.exact().market_value) }
@@ -55,7 +55,7 @@ pub spec fn is_assessment_of(assessed: Assessment, lots: [Lot]) -> Bool {
 // There's a lot for each counted position, in the pledge's order, and for no rejected one.
 pub spec fn lots_in(positions: [Screened]) -> [Lot] {
   positions.filter_map(each => match each.verdict {
-    :counted(holding, price) if price >= 1_000_000 => some(Lot {
+    :counted(holding, price) if price >= millionths_per_cent() => some(Lot {
       security: each.position.security,
       issuer: each.position.issuer,
       quantity: each.position.quantity,

@@ -8,6 +8,9 @@ pub type Price = i128
 
 pub const one_cent: Price = 1_000_000
 
+// The same, for claims. It's written apart from `one_cent`, so that a slip in either fails a proof.
+pub spec fn millionths_per_cent() -> Int { 1_000_000 }
+
 // A haircut of this many basis points leaves nothing.
 pub const whole = 10_000
 

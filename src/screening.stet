@@ -2,7 +2,7 @@
 must only panic explicitly
 
 import ./limits { Limits }
-import ./money { Cents, Price, one_cent }
+import ./money { Cents, Price, millionths_per_cent, one_cent }
 import ./pledge { Position }
 import ./pricing { Labels, PriceBook, Pricing, Quote }
 import ./schedule { Band, Category, Schedule }
@@ -57,7 +57,7 @@ spec fn contradicts(label: Text?, pledged: Str, shown: Str) -> Bool {
 }
 
 // Whether this is the one right verdict on a position, given the module's answer about it. Only the
-// line's value is rounded, and not the price, which is in millionths of a cent.
+// position's market value is rounded, and not the price.
 spec fn follows_from(
   verdict: Verdict,
   quote: Quote,
@@ -71,10 +71,10 @@ spec fn follows_from(
       gives_first_difference(verdict, position, labels)
     :out_of_band(haircut, _) => verdict == :rejected(:out_of_band(haircut, band))
     :in_band(price, haircut, _) => {
-      market_value = price * position.quantity / 1_000_000
+      market_value = price * position.quantity / millionths_per_cent()
       if not has_limit {
         verdict is :rejected(:no_limit)
-      } else if price < 1_000_000 {
+      } else if price < millionths_per_cent() {
         verdict is :rejected(:price_under_a_cent)
       } else if market_value > Int.max_value() {
         verdict is :rejected(:too_large)
@@ -116,7 +116,8 @@ spec fn is_verdict_on(
 pub spec fn keep_their_prices(positions: [Screened]) -> Bool {
   every each in positions {
     if each.verdict is :counted(holding, price) {
-      price >= 1_000_000 and holding.market_value == price * each.position.quantity / 1_000_000
+      price >= millionths_per_cent()
+        and holding.market_value == price * each.position.quantity / millionths_per_cent()
     }
   }
 }
