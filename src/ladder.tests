@@ -23,16 +23,16 @@ test "the largest amounts are exact" {
 }
 
 type Small = Int where 0 <= it <= 40
-type Step = Int where 0 <= it <= 4
+type HaircutIndex = Int where 0 <= it <= 4
 
 // There are few haircuts, so that they often tie.
 test "it agrees with valuing all the holdings afresh" (
-  drawn: List<(Small, Step)>,
-  extra: (Small, Step),
+  drawn: List<(Small, HaircutIndex)>,
+  extra: (Small, HaircutIndex),
   limit: u8,
 ) {
   haircuts: [BasisPoints; 5] = [0, 1, 3333, 9999, whole]
-  holdings = drawn.map(((value, step)) => holding(value, haircuts[step]))
+  holdings = drawn.map(((value, index)) => holding(value, haircuts[index]))
   added = holding(extra.0, haircuts[extra.1])
   expect ladder_of(holdings).worth_with(added, limit) / whole
     == valuation.value(holdings + [added], limit).eligible

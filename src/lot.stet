@@ -1,4 +1,4 @@
-// The pledge's counted lines, in a form that can be valued at other quantities.
+// A lot is a position that counts, in a form that can be valued at other quantities.
 part proofs/lot
 
 import ./assessment { Assessment, Exposure, counted_for, value_counted }
@@ -18,19 +18,19 @@ pub data Lot { security: Text, issuer: Text, quantity: Units, price: Price, hair
 
 pub spec fn Lot.with_quantity(self, quantity: Units) -> Lot { Lot { ..self, quantity } }
 
-// Each line is rounded down to a cent by itself.
-pub spec fn Lot.exact(self) -> ExactHolding {
+// Each lot is rounded down to a cent by itself.
+pub spec fn Lot.as_holding(self) -> ExactHolding {
   claim result.market_value >= 0
 
   ExactHolding { market_value: @price * @quantity / millionths_per_cent(), haircut: @haircut }
 }
 
-pub spec fn market_value_of(lots: [Lot]) -> Int { lots.sum(each => each.exact().market_value) }
+pub spec fn market_value_of(lots: [Lot]) -> Int { lots.sum(each => each.as_holding().market_value) }
 
 pub spec fn held_by(issuer: Text, lots: [Lot]) -> [ExactHolding] {
   claim are_in_range(result)
 
-  lots.filter(each => each.issuer == issuer).map(each => each.exact())
+  lots.filter(each => each.issuer == issuer).map(each => each.as_holding())
 }
 
 pub spec fn eligible_for(issuer: Text, lots: [Lot], limit: Int) -> Int {
@@ -85,9 +85,9 @@ fn lot_of(screened: Screened) -> Lot? {
   }
 }
 
-// What a line of this many units would count as. Its market value mustn't be too large to count.
+// What a lot of this many units would count as. Its market value mustn't be too large to count.
 pub fn Lot.holding(self, units: Units) -> Holding {
-  claim as_exact(result) == @with_quantity(units).exact()
+  claim as_exact(result) == @with_quantity(units).as_holding()
 
   Holding { market_value: Cents(@price * units / one_cent), haircut: @haircut }
 }
@@ -95,7 +95,7 @@ pub fn Lot.holding(self, units: Units) -> Holding {
 // The most units whose market value, once it's rounded down, is no more than this.
 pub fn Lot.units_within(self, market_value: Cents) -> Units {
   claim every units: Units {
-    (units <= result) == (@with_quantity(units).exact().market_value <= market_value)
+    (units <= result) == (@with_quantity(units).as_holding().market_value <= market_value)
   }
 
   Units((i128(market_value) * one_cent + one_cent - 1) / @price)

@@ -1,12 +1,12 @@
 const header = "security,issuer,asset_class,rating,quantity\n"
-const lots_differ = "the lots of B1 differ in issuer, asset class or rating"
+const positions_differ = "the lots of B1 differ in issuer, asset class or rating"
 
 fn refusal(rows: Str) -> Text {
   _ = parse("{header}{rows}") catch e { return e.message }
   "accepted"
 }
 
-test "positions keep their order, and a security may come in several lots" {
+test "positions keep their order, and there may be several in one security" {
   bond = Position {
     security: "B1",
     issuer: "Acme",
@@ -29,9 +29,9 @@ test "positions keep their order, and a security may come in several lots" {
 
 test refusal {
   ""                                       => "accepted"
-  "B1,Acme,muni,A,5\nB1,Bolt,muni,A,5\n"   => lots_differ
-  "B1,Acme,muni,A,5\nB1,Acme,equity,A,5\n" => lots_differ
-  "B1,Acme,muni,A,5\nB1,Acme,muni,B,5\n"   => lots_differ
+  "B1,Acme,muni,A,5\nB1,Bolt,muni,A,5\n"   => positions_differ
+  "B1,Acme,muni,A,5\nB1,Acme,equity,A,5\n" => positions_differ
+  "B1,Acme,muni,A,5\nB1,Acme,muni,B,5\n"   => positions_differ
   "B1,Acme,muni,A,0\n"                     => "quantity: must be at least 1, on line 2"
   "B1,Acme,muni,A,-5\n"                    => "quantity: must be at least 1, on line 2"
   "B1,Acme,muni,A,1.5\n"                   => "quantity: must be a whole number, on line 2"

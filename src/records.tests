@@ -1,12 +1,12 @@
 // The other modules' claims start from the rows that `read` returns, so these test that it returns
 // what the file says.
 
-data Lot { name: Name, rating: Text, count: Int }
+data Row { name: Name, rating: Text, count: Int }
 
-Lot is csv.Csv
+Row is csv.Csv
 
 fn refusal(text: Str) -> Text {
-  _ = read<Lot>(text) catch e { return e.message }
+  _ = read<Row>(text) catch e { return e.message }
   "accepted"
 }
 
@@ -22,10 +22,10 @@ const names: List<(Text, Text)> = [
   ("007", "007"),
 ]
 
-type Spelling = Int where 0 <= it < 6
+type NameIndex = Int where 0 <= it < 6
 
 test "every row is read in order, whatever the order of the columns" (
-  drawn: List<(Spelling, Bool, Int)>,
+  drawn: List<(NameIndex, Bool, Int)>,
   first_columns: List<Column>,
   is_from_spreadsheet: Bool,
 ) {
@@ -34,11 +34,11 @@ test "every row is read in order, whatever the order of the columns" (
   var text: Text = if is_from_spreadsheet { "\u{feff}" } else { "" }
   text.add(columns.map(column => " {column.name}").join(","))
 
-  var lots = List<Lot>()
-  for (spelling, is_rated, count) in drawn {
-    (spelled, name) = names[spelling]
+  var rows = List<Row>()
+  for (index, is_rated, count) in drawn {
+    (spelled, name) = names[index]
     rating = if is_rated { "BB" } else { "" }
-    lots.push(Lot { name, rating, count })
+    rows.push(Row { name, rating, count })
     text.add(line_end)
     text.add(
       columns
@@ -52,19 +52,19 @@ test "every row is read in order, whatever the order of the columns" (
     )
   }
 
-  expect read<Lot>(text) == lots
+  expect read<Row>(text) == rows
 }
 
 test "an empty row is skipped, and hides nothing after it" {
-  expect read<Lot>("name,rating,count\nA,,1\n{each("", ",,")}\nB,,2\n")
-    == [Lot { name: "A", rating: "", count: 1 }, Lot { name: "B", rating: "", count: 2 }]
+  expect read<Row>("name,rating,count\nA,,1\n{each("", ",,")}\nB,,2\n")
+    == [Row { name: "A", rating: "", count: 1 }, Row { name: "B", rating: "", count: 2 }]
 }
 
 test "trimming changes the right cell, below blank lines" {
-  expect read<Lot>("\nname,rating,count\n\n\"A,B\",,1\n\nC\u{a0},\u{a0},2\nD,,3") == [
-    Lot { name: "A,B", rating: "", count: 1 },
-    Lot { name: "C", rating: "", count: 2 },
-    Lot { name: "D", rating: "", count: 3 },
+  expect read<Row>("\nname,rating,count\n\n\"A,B\",,1\n\nC\u{a0},\u{a0},2\nD,,3") == [
+    Row { name: "A,B", rating: "", count: 1 },
+    Row { name: "C", rating: "", count: 2 },
+    Row { name: "D", rating: "", count: 3 },
   ]
 }
 

@@ -205,7 +205,7 @@ fn first_difference(position: Position, labels: Labels) -> Difference? {
   }
 }
 
-// A reason is kept and printed for every lot, so it shows only the start of a long name.
+// A reason is kept and printed for every position, so it shows only the start of a long name.
 // python/pricer.py shortens a bad price in the same way.
 fn shorten(name: Str) -> Text {
   start = name.first_chars(40)

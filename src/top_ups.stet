@@ -140,11 +140,11 @@ fn fewest_units(
   needed = i128(owed - other_issuers) * whole
   prove every units: Units {
     (total_with(first, units, pledged.held(), assessed) < owed)
-      == (exact_eligible(pledged.held() + [first.with_quantity(units).exact()], exposure.limit)
+      == (exact_eligible(pledged.held() + [first.with_quantity(units).as_holding()], exposure.limit)
         < needed)
   } by {
     valuation.eligible_is_not_negative(
-      pledged.held() + [first.with_quantity(units).exact()],
+      pledged.held() + [first.with_quantity(units).as_holding()],
       exposure.limit,
     )
   }

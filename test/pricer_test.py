@@ -63,13 +63,13 @@ def draw_feed(rng, columns):
     return text.getvalue().encode(rng.choice(["utf-8", "utf-8-sig"]))
 
 
-def calls_to_price(rows, lots):
-    """Counts the calls that it takes to read these rows, and to ask about A for each lot."""
+def calls_to_price(rows, positions):
+    """Counts the calls that it takes to read these rows, and to ask about A for each position."""
     calls = itertools.count()
     sys.setprofile(lambda *_: next(calls))
     try:
         book = book_of({"2027-01-07.csv": HEADER + b"".join(rows)})
-        for _ in range(lots):
+        for _ in range(positions):
             with contextlib.suppress(NoQuote):
                 book.quote("A")
     finally:
@@ -280,7 +280,7 @@ class PricerTest(unittest.TestCase):
             self.assertEqual([book.quote("A"), book.quote("B")], [(1_0000_0000, 10), (2_0000_0000, 20)])
             self.assertRaisesRegex(NoQuote, "disagree", book.quote, "C")
 
-    def test_the_work_grows_no_faster_than_the_rows_and_the_lots(self):
+    def test_the_work_grows_no_faster_than_the_rows_and_the_positions(self):
         for shape, rows_of in {
             "one quote, repeated": lambda size: [b"A,1,10\n"] * size,
             "one quote, in many spellings": lambda size: [b"A,1.%s,10\n" % (b"0" * (n + 1)) for n in range(size)],

@@ -49,7 +49,7 @@ pub proof fn empty_lots_add_nothing(lots: [Lot], issuers: Map<Text, Exposure>) {
     } by {
       valuation.extra_gets_what_is_left(
         held_by(entry.key, lots),
-        empty.exact(),
+        empty.as_holding(),
         entry.value.limit,
         0,
       )
@@ -72,7 +72,7 @@ proof fn holdings_grow(issuer: Text, less: [Lot], more: [Lot]) {
     last = less.size - 1
     holdings_grow(issuer, less[..last], more[..last])
     prove less == less[..last] + [less[last]] and more == more[..last] + [more[last]]
-    prove less[last].exact().market_value <= more[last].exact().market_value
+    prove less[last].as_holding().market_value <= more[last].as_holding().market_value
   }
 }
 

@@ -8,7 +8,7 @@ spec fn is_base_of(base: Base, issuer: Text, lots: [Lot], issuers: Map<Text, Exp
 }
 
 spec fn eligible_on(base: Base, earlier: [ExactHolding], current: Lot) -> Int {
-  (base.worth + exact_eligible(earlier + [current.exact()], base.room)) / 10_000
+  (base.worth + exact_eligible(earlier + [current.as_holding()], base.room)) / 10_000
 }
 
 // All that a binary search shows, which is only about the numbers beside the place where it ends.
@@ -73,16 +73,16 @@ proof fn later_lots_fill_first(
 proof fn lot_goes_on_its_base(current: Lot, later: [Lot], limit: Int, room: Int, counted: Int) {
   require every each in later { each.haircut <= current.haircut }
   require room == max(limit - exact_value(held_by(current.issuer, later)), 0)
-  require counted == min(current.exact().market_value, room)
+  require counted == min(current.as_holding().market_value, room)
   claim exact_eligible(held_by(current.issuer, [current] + later), limit)
     == exact_eligible(held_by(current.issuer, later), limit) + counted * (10_000 - current.haircut)
   claim room - counted == max(limit - exact_value(held_by(current.issuer, [current] + later)), 0)
 
   prove held_by(current.issuer, [current] + later)
-    == [current.exact()] + held_by(current.issuer, later)
+    == [current.as_holding()] + held_by(current.issuer, later)
 
   valuation.highest_haircut_gets_what_is_left(
-    current.exact(),
+    current.as_holding(),
     held_by(current.issuer, later),
     limit,
     counted,
@@ -108,7 +108,7 @@ proof fn total_by_base(
       + eligible_total(earlier + later, issuers)
       - eligible_for(current.issuer, earlier + later, issuers[current.issuer].limit)
 
-  higher = held_by(current.issuer, earlier) + [current.exact()]
+  higher = held_by(current.issuer, earlier) + [current.as_holding()]
   lot.other_issuers_stay(earlier, current, later, issuers)
   prove held_by(current.issuer, earlier + [current] + later)
     == higher + held_by(current.issuer, later)

@@ -6,11 +6,12 @@ spec fn total_with(like: Lot, units: Units, held: [ExactHolding], assessed: Asse
   exposure = assessed.issuers.get(like.issuer) else return 0
   assessed.total.eligible
     - exposure.valuation.eligible
-    + exact_eligible(held + [like.with_quantity(units).exact()], exposure.limit) / 10_000
+    + exact_eligible(held + [like.with_quantity(units).as_holding()], exposure.limit) / 10_000
 }
 
 spec fn is_countable(like: Lot, units: Units, assessed: Assessment) -> Bool {
-  assessed.total.market_value + like.with_quantity(units).exact().market_value <= Int.max_value()
+  assessed.total.market_value + like.with_quantity(units).as_holding().market_value
+    <= Int.max_value()
 }
 
 // All that a binary search shows, which is only about the numbers beside the place where it ends.
@@ -53,8 +54,8 @@ proof fn total_with_is_the_total(
   added = like.with_quantity(units)
   lot.other_issuers_stay(lots, added, [], assessed.issuers)
   valuation.order_is_ignored(
-    held + [added.exact()],
-    held_by(like.issuer, lots) + [added.exact()],
+    held + [added.as_holding()],
+    held_by(like.issuer, lots) + [added.as_holding()],
     assessed.issuers[like.issuer].limit,
   )
 }

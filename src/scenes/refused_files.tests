@@ -37,8 +37,8 @@ test "ditto marks don't make a position vanish" with scenarios {
 
 test "a pledge that's too large to count isn't valued" with scenarios {
   with_sample(() => {
-    lot = "ACME,Acme,equity,,1000000000000000\n"
-    write_file("pledge", "security,issuer,asset_class,rating,quantity\n{lot}{lot}")
+    row = "ACME,Acme,equity,,1000000000000000\n"
+    write_file("pledge", "security,issuer,asset_class,rating,quantity\n{row}{row}")
     expect check() == refusal("the pledge's market value is too large to count")
   })
 }

@@ -39,7 +39,7 @@ def generate(rng, size):
 
     positions = []
     for n in range(size):
-        if positions and rng.random() < 0.1:  # Another lot of a security.
+        if positions and rng.random() < 0.1:  # Another position in a security.
             positions.append(rng.choice(positions)._replace(quantity=rng.randint(1, most)))
             continue
 
