@@ -7,7 +7,7 @@ import ./limits { Limits }
 import ./money { Cents }
 import ./screening { Screened }
 import ./valuation {
-  Holding, TooLarge, Valuation, exact_haircut_value, is_valuation_of, market_value_of,
+  Holding, TooLarge, Valuation, as_exact, exact_haircut_value, is_valuation_of, market_value_of,
 }
 
 pub data Exposure { limit: Cents, valuation: Valuation }
@@ -72,7 +72,7 @@ pub fn assess(positions: [Screened], issuer_limits: Limits) -> Assessment {
     every issuer, exposure in result.issuers {
       exposure.valuation.eligible <= exposure.limit
         and exposure.valuation.eligible * 10_000
-          <= exact_haircut_value(counted_for(issuer, positions))
+          <= exact_haircut_value(counted_for(issuer, positions).map(as_exact))
     }
   }
 
@@ -109,7 +109,8 @@ fn value_issuers(positions: [Screened], issuer_limits: Limits) -> Map<Text, Expo
 
   claim if succeeds {
     every issuer, exposure in result {
-      exposure.valuation.eligible * 10_000 <= exact_haircut_value(counted_for(issuer, positions))
+      exposure.valuation.eligible * 10_000
+        <= exact_haircut_value(counted_for(issuer, positions).map(as_exact))
     }
   }
 

@@ -2,10 +2,10 @@
 part proofs/returns
 
 import ./assessment { Assessment, Exposure }
-import ./ladder { Ladder, worth_of }
+import ./ladder { Ladder, haircut_value_of }
 import ./lot { Lot, Step, Units, eligible_for, eligible_total, held_by, is_assessment_of }
 import ./money { Cents, whole }
-import ./valuation { ExactHolding, are_in_range, exact_eligible, exact_value }
+import ./valuation { ExactHolding, are_in_range, exact_eligible, exact_market_value }
 
 // The lot is as it was pledged, and `kept` of its units have to stay.
 pub data Return { lot: Lot, kept: Units }
@@ -13,9 +13,9 @@ pub data Return { lot: Lot, kept: Units }
 // There's a line for every lot, in the order that they're taken, even if nothing of it can go.
 pub data Returns { lines: List<Return>, eligible_after: Cents }
 
-// What some of an issuer's lots are worth, and how much of its limit they leave for higher
-// haircuts.
-data Base { worth: i128, room: Cents }
+// The unrounded eligible value of some of an issuer's lots, and how much of its limit they leave
+// for higher haircuts.
+data Base { exact_eligible: i128, room: Cents }
 
 pub spec fn left_of(lines: [Return]) -> [Lot] {
   lines.map(line => line.lot.with_quantity(line.kept))
@@ -162,7 +162,9 @@ fn round_kept(current: Lot, fewest: Units, step: Step) -> Units {
 fn issuer_eligible(earlier: Ladder, current: Lot, units: Units, later: Base) -> Cents {
   claim result == eligible_on(later, earlier.held(), current.with_quantity(units))
 
-  Cents((later.worth + earlier.worth_with(current.holding(units), later.room)) / whole)
+  Cents(
+    (later.exact_eligible + earlier.exact_eligible_with(current.holding(units), later.room)) / whole
+  )
 }
 
 // For each lot, the base that its issuer's later lots make. Those fill the limit before it does.
@@ -173,7 +175,8 @@ fn bases_below(ordered: [Lot], assessed: Assessment) -> List<Base> {
     is_base_of(result[at], each.issuer, ordered[at + 1..], assessed.issuers)
   }
 
-  var bases = List.filled(ordered.size, Base { worth: 0, room: 0 }), latest = Map<Text, Base>()
+  var bases = List.filled(ordered.size, Base { exact_eligible: 0, room: 0 })
+  var latest = Map<Text, Base>()
   for at, each in reverse ordered {
     invariant bases.size == ordered.size
     invariant every i in at..ordered.size {
@@ -193,7 +196,8 @@ fn bases_below(ordered: [Lot], assessed: Assessment) -> List<Base> {
       issuer == each.issuer or held_by(issuer, ordered[at..]) == held_by(issuer, ordered[at + 1..])
     }
 
-    base = latest.get(each.issuer) else Base { worth: 0, room: assessed.issuers[each.issuer].limit }
+    base = latest.get(each.issuer)
+      else Base { exact_eligible: 0, room: assessed.issuers[each.issuer].limit }
     proof valuation.nothing_is_eligible([], base.room)
     prove is_base_of(base, each.issuer, ordered[at + 1..], assessed.issuers)
     bases[at] = base
@@ -206,7 +210,7 @@ fn bases_below(ordered: [Lot], assessed: Assessment) -> List<Base> {
       counted,
     )
     latest[each.issuer] = Base {
-      worth: base.worth + worth_of(counted, each.haircut),
+      exact_eligible: base.exact_eligible + haircut_value_of(counted, each.haircut),
       room: base.room - counted,
     }
   }

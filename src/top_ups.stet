@@ -151,9 +151,10 @@ fn fewest_units(
 
   // With another step, the pledge's market value would be too large to count.
   most = first.units_within(Int.max_value() - assessed.total.market_value) / step * step
-  if pledged.worth_with(first.holding(most), exposure.limit) < needed { return none }
-  fewest =
-    most.partition_point(units => pledged.worth_with(first.holding(units), exposure.limit) < needed)
+  if pledged.exact_eligible_with(first.holding(most), exposure.limit) < needed { return none }
+  fewest = most.partition_point(
+    units => pledged.exact_eligible_with(first.holding(units), exposure.limit) < needed
+  )
   prove is_countable(first, fewest, assessed)
   prove total_with(first, fewest, pledged.held(), assessed) >= owed
   prove fewest == 0 or total_with(first, fewest - 1, pledged.held(), assessed) < owed

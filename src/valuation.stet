@@ -18,12 +18,6 @@ pub spec fn market_value_of(holdings: [Holding]) -> Int {
   holdings.sum(holding => holding.market_value)
 }
 
-// What the holdings are worth after their haircuts, with no limit and no rounding. It's in
-// ten-thousandths of a cent.
-pub spec fn exact_haircut_value(holdings: [Holding]) -> Int {
-  holdings.sum(holding => holding.market_value * (10_000 - holding.haircut))
-}
-
 // A holding for proofs, whose market value may be in as small a part of a cent as its price needs.
 pub spec data ExactHolding { market_value: Int, haircut: Int }
 
@@ -31,11 +25,13 @@ pub spec fn as_exact(holding: Holding) -> ExactHolding {
   ExactHolding { market_value: holding.market_value, haircut: holding.haircut }
 }
 
-pub spec fn exact_value(holdings: [ExactHolding]) -> Int {
+pub spec fn exact_market_value(holdings: [ExactHolding]) -> Int {
   holdings.sum(holding => holding.market_value)
 }
 
-pub spec fn exact_worth(holdings: [ExactHolding]) -> Int {
+// The value after haircuts, with no limit and no rounding. It's in ten-thousandths of the market
+// value's unit.
+pub spec fn exact_haircut_value(holdings: [ExactHolding]) -> Int {
   holdings.sum(holding => holding.market_value * (10_000 - holding.haircut))
 }
 
@@ -74,28 +70,30 @@ pub fn value(holdings: [Holding], limit: Cents) -> Valuation {
   }
 
   claim if succeeds { result.eligible <= limit }
-  claim if succeeds { result.eligible * 10_000 <= exact_haircut_value(holdings) }
+  claim if succeeds {
+    result.eligible * 10_000 <= exact_haircut_value(holdings.map(as_exact))
+  }
 
   lowest_first = holdings.sorted_by(holding => holding.haircut)
-  var market_value: Cents = 0, remainder: Cents = 0, haircut_value: i128 = 0
+  var market_value: Cents = 0, remainder: Cents = 0, exact_eligible_so_far: i128 = 0
   proof nothing_is_eligible([], limit)
   for at, holding in lowest_first {
     invariant market_value == market_value_of(lowest_first[..at])
     invariant remainder == min(market_value, limit)
-    invariant haircut_value == exact_eligible(lowest_first[..at].map(as_exact), limit)
-    invariant 0 <= haircut_value <= remainder * 10_000
-    invariant haircut_value <= exact_haircut_value(lowest_first[..at])
+    invariant exact_eligible_so_far == exact_eligible(lowest_first[..at].map(as_exact), limit)
+    invariant 0 <= exact_eligible_so_far <= remainder * 10_000
+    invariant exact_eligible_so_far <= exact_haircut_value(lowest_first[..at].map(as_exact))
 
     prove lowest_first[..at + 1] == lowest_first[..at] + [holding]
     market_value = add(market_value, holding.market_value)
     kept = min(holding.market_value, limit - remainder)
     proof next_holding_adds(lowest_first[..at], holding, limit, kept)
     remainder += kept
-    haircut_value += i128(kept) * (whole - holding.haircut)
+    exact_eligible_so_far += i128(kept) * (whole - holding.haircut)
   }
 
   proof order_is_ignored(lowest_first.map(as_exact), holdings.map(as_exact), limit)
-  eligible = Int(haircut_value / whole)
+  eligible = Int(exact_eligible_so_far / whole)
   Valuation {
     market_value,
     excess: market_value - remainder,

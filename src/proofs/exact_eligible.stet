@@ -74,11 +74,11 @@ proof fn extra_in_first_terms(
 pub proof fn all_count_under_the_limit(holdings: [ExactHolding], limit: Int) {
   require are_in_range(holdings)
   decreases holdings.size
-  claim if exact_value(holdings) <= limit {
-    exact_eligible(holdings, limit) == exact_worth(holdings)
+  claim if exact_market_value(holdings) <= limit {
+    exact_eligible(holdings, limit) == exact_haircut_value(holdings)
   }
 
-  if exact_value(holdings) <= limit {
+  if exact_market_value(holdings) <= limit {
     if holdings.last() is some(last) {
       others = holdings[..holdings.size - 1]
       extra_gets_what_is_left(others, last, limit, last.market_value)
@@ -93,7 +93,9 @@ pub proof fn lower_haircuts_fill_first(
   limit: Int,
   room: Int,
 ) {
-  require are_in_range(higher), are_in_range(lower), room == max(limit - exact_value(lower), 0)
+  require are_in_range(higher),
+    are_in_range(lower),
+    room == max(limit - exact_market_value(lower), 0)
   require every high in higher {
     every low in lower { low.haircut <= high.haircut }
   }
@@ -111,7 +113,9 @@ proof fn lower_in_first_terms(
   limit: Int,
   room: Int,
 ) {
-  require are_in_range(higher), are_in_range(lower), room == max(limit - exact_value(lower), 0)
+  require are_in_range(higher),
+    are_in_range(lower),
+    room == max(limit - exact_market_value(lower), 0)
   require every high in higher {
     every low in lower { low.haircut <= high.haircut }
   }
@@ -126,7 +130,7 @@ proof fn lower_in_first_terms(
     if every high in higher { high.haircut > last } {
       prove value_up_to(last, higher) == 0
     } else {
-      prove value_up_to(last, lower) == exact_value(lower)
+      prove value_up_to(last, lower) == exact_market_value(lower)
     }
   }
 }
@@ -139,11 +143,11 @@ pub proof fn highest_haircut_gets_what_is_left(
 ) {
   require are_in_range([highest]), are_in_range(lower)
   require every low in lower { low.haircut <= highest.haircut }
-  require kept == min(highest.market_value, max(limit - exact_value(lower), 0))
+  require kept == min(highest.market_value, max(limit - exact_market_value(lower), 0))
   claim exact_eligible([highest] + lower, limit)
     == exact_eligible(lower, limit) + kept * (10_000 - highest.haircut)
 
-  room = max(limit - exact_value(lower), 0)
+  room = max(limit - exact_market_value(lower), 0)
   lower_haircuts_fill_first([highest], lower, limit, room)
   extra_gets_what_is_left([], highest, room, kept)
   nothing_is_eligible([], room - kept)

@@ -5,7 +5,8 @@ part of ladder
 proof fn value_of_lower(holdings: [ExactHolding], higher: Int, haircut: Int) {
   require 0 <= higher <= holdings.size
   require every i, holding in holdings { (holding.haircut > haircut) == (i < higher) }
-  claim value_up_to(haircut, holdings) == exact_value(holdings) - exact_value(holdings[..higher])
+  claim value_up_to(haircut, holdings)
+    == exact_market_value(holdings) - exact_market_value(holdings[..higher])
 }
 
 proof fn excess_ends_in(holdings: [ExactHolding], reached: Int, limit: Int, remainder: Int) {
@@ -14,12 +15,13 @@ proof fn excess_ends_in(holdings: [ExactHolding], reached: Int, limit: Int, rema
     every i in 0..j { holdings[i].haircut >= holdings[j].haircut }
   }
 
-  require remainder == limit - exact_value(holdings) + exact_value(holdings[..reached])
+  require remainder
+    == limit - exact_market_value(holdings) + exact_market_value(holdings[..reached])
   require 0 <= remainder <= holdings[reached - 1].market_value
   claim exact_eligible(holdings, limit)
     == remainder * (10_000 - holdings[reached - 1].haircut)
-      + exact_worth(holdings)
-      - exact_worth(holdings[..reached])
+      + exact_haircut_value(holdings)
+      - exact_haircut_value(holdings[..reached])
 
   (gone, split, lower) = (holdings[..reached - 1], holdings[reached - 1], holdings[reached..])
   prove holdings[..reached] == gone + [split]

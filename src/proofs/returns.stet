@@ -3,12 +3,12 @@ part of returns
 
 spec fn is_base_of(base: Base, issuer: Text, lots: [Lot], issuers: Map<Text, Exposure>) -> Bool {
   issuers.get(issuer) is some(exposure)
-    and base.worth == exact_eligible(held_by(issuer, lots), exposure.limit)
-    and base.room == max(exposure.limit - exact_value(held_by(issuer, lots)), 0)
+    and base.exact_eligible == exact_eligible(held_by(issuer, lots), exposure.limit)
+    and base.room == max(exposure.limit - exact_market_value(held_by(issuer, lots)), 0)
 }
 
 spec fn eligible_on(base: Base, earlier: [ExactHolding], current: Lot) -> Int {
-  (base.worth + exact_eligible(earlier + [current.as_holding()], base.room)) / 10_000
+  (base.exact_eligible + exact_eligible(earlier + [current.as_holding()], base.room)) / 10_000
 }
 
 // All that a binary search shows, which is only about the numbers beside the place where it ends.
@@ -63,7 +63,7 @@ proof fn later_lots_fill_first(
 ) {
   require are_in_range(higher), every holding in higher { holding.haircut >= current.haircut }
   require every each in later { each.haircut <= current.haircut }
-  require room == max(limit - exact_value(held_by(current.issuer, later)), 0)
+  require room == max(limit - exact_market_value(held_by(current.issuer, later)), 0)
   claim exact_eligible(higher + held_by(current.issuer, later), limit)
     == exact_eligible(held_by(current.issuer, later), limit) + exact_eligible(higher, room)
 
@@ -72,11 +72,12 @@ proof fn later_lots_fill_first(
 
 proof fn lot_goes_on_its_base(current: Lot, later: [Lot], limit: Int, room: Int, counted: Int) {
   require every each in later { each.haircut <= current.haircut }
-  require room == max(limit - exact_value(held_by(current.issuer, later)), 0)
+  require room == max(limit - exact_market_value(held_by(current.issuer, later)), 0)
   require counted == min(current.as_holding().market_value, room)
   claim exact_eligible(held_by(current.issuer, [current] + later), limit)
     == exact_eligible(held_by(current.issuer, later), limit) + counted * (10_000 - current.haircut)
-  claim room - counted == max(limit - exact_value(held_by(current.issuer, [current] + later)), 0)
+  claim room - counted
+    == max(limit - exact_market_value(held_by(current.issuer, [current] + later)), 0)
 
   prove held_by(current.issuer, [current] + later)
     == [current.as_holding()] + held_by(current.issuer, later)
