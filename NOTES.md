@@ -43,7 +43,7 @@
   says nothing.
 - Names match exactly, apart from spaces of any kind around them, such as tabs and no-break spaces.
   So "ACME" doesn't get the limit of "Acme", and a blank rating matches only a blank one.
-- A position's or the total's market value is too large to count if it's over 92,233,720,368,547,758.07.
+- A market value is too large to count if it's over 92,233,720,368,547,758.07.
 
 ### Files and options
 - Nothing is valued if the schedule or the limits name something twice, a row in one of them or in
@@ -58,8 +58,8 @@
 - Below a file's header, an empty line is skipped, and so is a full row whose cells are all blank.
 - A price file's name may end in .csv in any capitals. If one of the day's is neither an ordinary file nor
   a link to one, such as a named pipe, nothing is valued.
-- A price file has to end with a line end, which is LF, CR LF or a lone CR. One that has a CR LF and stops
-  after a CR counts as cut off, and so does an empty one.
+- A price file's line end is LF, CR LF or a lone CR. But one that has a CR LF and stops after a CR counts
+  as cut off, and so does an empty one.
 - A later row of a price file that has the cells `security`, `price` and `haircut_bp` is a second header,
   even after a byte-order mark. It's skipped if it has the first header's cells in the same order.
   Otherwise the file is refused, by that row's line.

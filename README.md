@@ -1,14 +1,23 @@
 # Haircut Schedule Check
 
-Tells a collateral desk what a pledge of bonds and shares is worth after concentration limits and
-haircuts. Given the cash that's owed, it also says what can go back, or what to call for. Prices and
-haircuts come from the Python pricing module, python/pricer.py.
+This command tells a collateral desk how much cash it can release against the bonds and shares that a
+counterparty has pledged. Given the cash that's owed, it also says what can go back, or what to call for.
+
+- A **position** is one line of the pledge.
+- A **haircut** is the part of a market value that the desk won't lend against, in basis points (bp), so
+  500 bp is 5%. Prices and haircuts come from the day's price files, by way of python/pricer.py.
+- A **band** is the range of haircuts that the desk's schedule allows for an asset class and rating. A
+  position whose haircut is outside its band is rejected, and doesn't count.
+- A **concentration limit** is the most market value that counts from one issuer. The **excess** over it
+  is set aside, highest haircuts first. What remains is haircut, and that leaves the **eligible** value.
+
+## Running it
 
 Build it with `stet build`, which needs Python 3.11 and a C compiler. That writes tmp/main, and the
 folder tmp/main.foreign, which has to stay beside it. Then try the sample:
 
     tmp/main --date 2027-01-07 --prices testdata/prices --schedule testdata/schedule.csv \
-      --limits testdata/limits.csv testdata/pledge.csv
+      --limits testdata/limits.csv --owed 2500000.00 testdata/pledge.csv
 
 It prints:
 
@@ -26,19 +35,6 @@ It prints:
     BOLT-2035  Bolt          50  the schedule has no band for corporate rated BB
     COBALT     Cobalt       500  its issuer has no concentration limit
 
-The real total is the first table's last row, and has no limit. An issuer that's named "Total" has an
-ordinary row above it.
-
-It exits with 0 once the report is printed, even if positions were rejected, or with 1 if the report
-ends in a shortfall. It exits with 2 if an option or a file can't be used, and with 3 if the report
-couldn't be written. An option that takes a value is refused if it's given twice, even with the same
-value. So for two loans, give `--owed` their sum.
-
-## What can go back, or what to call for
-
-`--owed AMOUNT` gives the cash that the counterparty owes, written like a limit. The pledge *covers* it
-if the eligible total is at least that much. With `--owed 2500000.00`, the sample's report goes on:
-
     Owed: 2,500,000.00
     Surplus: 403,904.59
 
@@ -49,187 +45,86 @@ if the eligible total is at least that much. With `--owed 2500000.00`, the sampl
     ACME-2030  Acme      1,200     621
     Eligible after returns: 2,500,556.25
 
-The lines with the highest haircuts go first, and each returns as many units as leave the pledge
-covering. Excess costs nothing to return. If no unit can go, it says "Nothing can be returned."
+Without `--owed`, the report ends after the rejections. The pledge **covers** what's owed if its eligible
+total is at least that much. If it falls short, the report lists **top-ups** in place of returns. Each is
+the fewest units of a pledged security that would cover alone.
 
-With `--owed 3000000.00`, it prints this instead, and exits with 1:
+`--round-to N`, which needs `--owed`, gives returns and top-ups in multiples of N. Returns are rounded
+down and top-ups up, but a whole position can still go back.
 
-    Owed: 3,000,000.00
-    Shortfall: 96,095.41
-
-    Any one of these would cover it:
-    Security  Issuer      Add
-    T-2031    Treasury     99
-    BOLT      Bolt      9,417
-
-Each row is the fewest units that would cover, if they alone were pledged as a new line at today's
-price and haircut. Acme's securities are left out here because its limit is in the way. If no security
-would do, it says "No pledged security would cover it alone."
-
-A rejected position is in neither list. It may only be missing today's price, so the desk decides.
-
-### In round numbers
-
-`--round-to N` gives the numbers under "Return" and "Add" in multiples of N, a whole number from 1 up.
-It needs `--owed`. With `--owed 2500000.00 --round-to 100`, the sample's report ends:
-
-    All of these can be returned:
-    Security   Issuer  Pledged  Return
-    ACME       Acme      6,000   6,000
-    BOLT       Bolt        333     333
-    ACME-2030  Acme      1,200     600
-    Eligible after returns: 2,520,506.25
-
-A line that can go back whole still does, odd units and all. One that rounds to 0 has no row, and a
-later line may use the surplus that rounding leaves. With `--owed 3000000.00 --round-to 100`, it ends:
-
-    Any one of these would cover it:
-    Security  Issuer      Add
-    T-2031    Treasury    100
-    BOLT      Bolt      9,500
-
-**A return is always rounded down and a top-up up, even if the other multiple is nearer,** because
-that one would leave the pledge short. Here 9,417 shares are needed, so 9,400 wouldn't do. A security is
-left out if its rounded number would make the amounts too large to count.
+| Exit code | Meaning |
+|-|-|
+| 0 | The report was printed, even if positions were rejected. |
+| 1 | The report was printed, and ends in a shortfall. |
+| 2 | An option or a file can't be used, or the total is too large to count, so nothing was valued. |
+| 3 | The report couldn't be written. |
+| 101 | Python was killed, or marked a haircut wrongly as in or out of its band. There's no report. |
 
 ## The files
 
-All are UTF-8 CSV with a header, and all amounts are in one currency. Other columns are ignored.
+All are UTF-8 CSV, with a header and one row on each line. Other columns are ignored.
 
-| File | Columns | |
+| File | Columns | Notes |
 |-|-|-|
 | Schedule | `asset_class,rating,min_bp,max_bp` | Both ends are in the band. The rating may be blank. |
-| Limits | `issuer,limit` | The most market value that counts, such as 250000.00. |
-| Pledge | `security,issuer,asset_class,rating,quantity` | A whole number of shares or bonds. |
-| Prices | `security,price,haircut_bp` | The price of one share or one bond, not a percentage of par. |
+| Limits | `issuer,limit` | A limit is written as 250000.00, and so is what's owed. |
+| Pledge | `security,issuer,asset_class,rating,quantity` | The quantity is a whole number. |
+| Prices | `security,price,haircut_bp` | The price is for one share or bond, and isn't a percentage of par. |
 
-A limit, like the amount after `--owed`, is refused if it has more than two digits after the point, even
-zeros, since 500.000 may mean half a million. 500, 500.5 and 500.50 are fine.
+The day's price files are all those in the folder that are named `YYYY-MM-DD*.csv`. A link among them has
+to stay inside that folder. They may also have the columns `issuer`, `asset_class`, `rating` and `date`,
+and a position that those contradict is rejected. NOTES.md has the finer rules.
 
-Each row is one line, so **a note can't span lines.** A file is refused if any cell holds a line break,
-even in the header or an ignored column, and the message gives the line where that row begins. A ditto
-mark (`"`) opens such a cell. Quoted commas and doubled quote marks are fine.
+## What a desk has to watch for
 
-A price file may also have any of the columns `issuer`, `asset_class` and `rating`, which say what a
-security is. A position that differs from them is rejected, and never relabelled. A security whose
-rows differ from each other isn't priced. A blank rating says that it's unrated, while a blank issuer
-or asset class says nothing. **Where the price files say nothing, the pledge is believed.**
-
-A price file may also have a column `date`. If any of a security's rows has a date there other than the
-day that you asked for, written as YYYY-MM-DD, it's rejected as "not priced: the price files date it
-2026-12-01". So 07/01/2027 is rejected too. A blank date says nothing. **A `currency` column is still
-ignored,** so a price in another currency counts as if it were in the desk's.
-
-**Columns' names have to match exactly.** A price file's column that's headed "Issuer" is ignored
-without a warning, so the pledge is believed about the issuer. The same goes for "Rating" or
-"Asset class", and a stale price counts if its column is headed "Date". Check the headers of each feed.
-
-A day's price files are all those in the folder that are named `YYYY-MM-DD*.csv`. If one of them
-is neither an ordinary file nor a link to one, such as a named pipe, nothing is valued.
-
-Feeds may be joined into one price file if their headers are alike. A later row that has the cells
-`security`, `price` and `haircut_bp` is a second header, even after a byte-order mark. It's skipped if it
-has the first header's cells in the same order. Otherwise the file is refused, by that row's line.
-
-A price file has to end with a line end. Otherwise it may have been cut off, and nothing is valued.
-A cut that falls exactly at a line end can't be seen, and the rows after it are just missing. The
-other three files may end without one.
+The program gives no warning of these.
+- **Where the price files don't give an issuer, asset class or rating, the pledge is believed.**
+- **Columns' names have to match exactly.** One that's headed "Issuer" or "Date" is ignored, so a wrong
+  issuer or a stale price counts.
+- **A second header in other capitals is taken for a row,** so a feed that's joined to another is then
+  read by the first one's columns.
+- **All amounts are taken to be in one currency.** A `currency` column is ignored.
+- **Identical pledge rows each count,** even if one was pasted twice.
+- **A file that was cut off may still be valued.** A price file is refused unless the cut falls at a line
+  end. The other three needn't end with one, so a cut in their last cell can go unseen too.
 
 ## What's proved
 
-The proofs start from Python's answers and the rows of the schedule, the limits and the pledge, once
-those have been read. They end at the cells of the printed report. They assume the claims of Stet's own
-libraries, and don't say that the program never crashes. `stet prove --list-claims` lists them.
+The proofs start from the files' rows and Python's answers, and end at the cells of the printed report.
+They assume the claims of Stet's libraries, and don't say that the program never crashes.
+`stet prove --list-claims` lists them all.
 
-A position is *counted* if it isn't rejected. An amount is *too large* if it's over
-92,233,720,368,547,758.07.
-
-**The files**
 - The bands, limits and positions that are used are exactly those in the files that you named.
-- A file whose rows are valid is refused if it gives two bands or two limits for one thing, or if the
-  lots of a security differ in issuer, asset class or rating. Otherwise it's accepted.
-
-**Each position**
-- Every position in the pledge is either counted or rejected, once. It's judged by Python's answer about
-  its security, for the day that you named.
-- It's rejected for the first of the reasons in NOTES.md that applies, and counted if none does. The
-  words, figures and names that the report prints for that reason are only tested.
-- No position counts under an issuer, asset class or rating that Python's answer contradicts. Finding
-  those in the price files is only tested.
-- A counted position's market value is its quantity times the price that came back from Python,
-  rounded down to a cent. That price is at least a cent, and the haircut is the one that came with it.
-
-**Each issuer**
-- It's valued on all of its counted positions and no others, against its own limit.
-- Its excess, haircut and eligible value add up to its market value, so no cent comes off twice.
-- Its eligible value is exactly what remains after the excess is taken from the highest haircuts, with
-  each part haircut at its own rate, and the sum rounded down to a cent. That's never more than its
-  limit, or than its whole market value after haircuts.
-- Another counted position, or more market value in one, never lowers its eligible value, unless the
-  amounts get too large. The order of its positions changes no amount.
-- Its eligible value is never more than it would be if market values weren't rounded.
-
-**Returns and top-ups**
-
-Each of these values the changed pledge afresh, by the same rules as above, with today's prices and
-haircuts. N is the number after `--round-to`, or 1 without it.
-- There's a surplus if the eligible total is at least what's owed, and otherwise a shortfall. Its amount
-  is the difference.
-- The counted lines are taken by haircut, highest first, and equal ones in the pledge's order. Each
-  goes back whole if that leaves the pledge covering, with the earlier returns gone. Otherwise it
-  returns the largest multiple of N that does, and never more than it holds.
-- After all the returns, what's left covers. It wouldn't if any counted line gave up N more units, or
-  all the rest if that's fewer. "Eligible after returns" is its eligible total.
-- Each top-up is the smallest multiple of N that covers by itself, as one new line, and is at least N.
-- Each security with a counted line has one top-up, in the order of their first counted lines. It's left
-  out only if no multiple would cover without making the total market value too large.
-- No rejected position is in either list.
-
-**The report**
-- Each of the total's four amounts is the sum of the issuers'. Its market value is that of all the
-  counted positions. If that's too large, nothing is valued.
-- There's one row for each issuer that has a counted position, and then the total. Each limit and
-  amount is written to the cent, in the cell below its own heading.
-- Every rejected position has one row, in the pledge's order, and no other position has any. The
-  count above them is right.
-- `--owed` only adds a part at the end. That has what's owed, the surplus or shortfall, and one row for
-  each line that returns something or each top-up, with each number below its own heading.
-- Every row is printed once and in order, however long its names are. This assumes that Stet's
-  `unicode.format_table` gives one line for each row, which is only tested.
-- A valuation exits with 0 or 1 only once the whole report has been printed. It's 1 for a shortfall, and
-  otherwise 0.
-- With valid options, a pledge is refused only if a file can't be read or is refused, Python can't load
-  the day's prices, or the total is too large.
+- Every position is counted or rejected, once. It's rejected for the first of the reasons in NOTES.md that
+  applies, and counted if none does.
+- A counted position's market value is its quantity times Python's price, rounded down to a cent.
+- An issuer's excess, haircut and eligible value add up to its market value, so no cent comes off twice.
+- Its eligible value is exactly what remains after the excess, with each part haircut at its own rate and
+  the sum rounded down to a cent. That's never more than its limit, its value after haircuts, or what it
+  would be if market values weren't rounded.
+- Another counted position, or more market value in one, never lowers it, unless the amounts get too
+  large to count. The order of the positions changes no amount.
+- The surplus or shortfall, the returns and the top-ups follow the rules in NOTES.md. The pledge covers
+  after all the returns, or after any one top-up. No rejected position is in either list.
+- The total is the sum of the issuers' amounts. Each issuer with a counted position, rejected position,
+  return and top-up has one row, with each number below its own heading.
+- A valuation exits with 0 or 1 only once the whole report is printed, and with 1 just for a shortfall.
 
 ## What's checked as it runs
 
-- Every answer from Python is checked against the position's band. src/pricing.py marks a haircut as
-  in or out of its band, and one that's out is rejected. If it ever marks one wrongly, the program
-  stops with 101 and prints no report. Given that check, it's proved that every counted haircut is
-  inside the band for its asset class and rating, and that none inside it is rejected as outside.
-- Python runs in a sandbox with no network. Apart from the system's own programs and libraries, it
-  can read only the folder that it's handed, and it can write nothing.
+- Python marks each haircut as in or out of its band, and every such answer is checked. Given that check,
+  it's proved that every counted haircut is inside its band.
+- Python runs in a sandbox with no network. Apart from the system's own programs and libraries, it can
+  read only the folder that it's handed, and it can write nothing.
 
 ## What's only tested
 
-- Reading the command line, and turning a file's text into rows. That includes that each line of the
-  pledge is one position, which rows are invalid, which amounts a limit or `--owed` may be, which
-  numbers `--round-to` takes, that it needs `--owed`, and that no option is given twice.
-- All of the Python code: which files it reads, which it refuses, which rows are second headers, what
-  they say that a security is, which securities it can't price, as when a row has another day's
-  date, and its cutting of prices to eight places. So is the fact that the folder it's handed is the
-  folder of prices.
-- The wording and shortening of each reason, the order of the issuers, and how cells are lined up as a
-  table.
-- Which exit code and message each failure gets.
+- Reading the command line, and turning the files' text into rows and amounts, are only tested.
+- So is all of the Python code, including which prices, issuers and dates it finds and which files it
+  refuses, and that the folder it's handed is the folder of prices.
+- So are each reason's wording, the order of the issuers, the laying out of each row as one line of a
+  table, and each failure's message and exit code.
 
-test/model.py compares the built program's amounts, reasons and order with a plain model's on random
-pledges, of up to 100,000 positions. test/compare_pledges.py checks that it never values a pledge
-above a larger or an unrounded one. test/padding.py checks that all four kinds of file are read alike,
-whatever spaces are around their cells, and test/growth.py tries large inputs of awkward shapes.
-test/notes.py checks that no note in any of them can make a line vanish.
-test/faulty_python.py tries the guard and the sandbox on Python code that misbehaves.
-test/pricer_test.py cuts a price file at every byte, and joins feeds. test/file_kinds.py puts pipes,
-devices and links among the prices. test/owed_model.py compares the returns and top-ups with a plain
-model's, and test/owed_large.py tries them on 100,000 lines of one issuer, with billions of units on
-each. Both do so with and without `--round-to`.
+`stet test --scripts` runs all the tests. Those in src/scenes/ run the whole program, by subject. The
+scripts in test/ try the built program on awkward files, and compare it with a plain model on random
+pledges of up to 100,000 positions.
