@@ -78,6 +78,7 @@ pub fn value(holdings: [Holding], limit: Cents) -> Valuation {
   var market_value: Cents = 0, remainder: Cents = 0, exact_eligible_so_far: i128 = 0
   proof nothing_is_eligible([], limit)
   for at, holding in lowest_first {
+    // Each amount is what it would be if the holdings so far were all that there are.
     invariant market_value == market_value_of(lowest_first[..at])
     invariant remainder == min(market_value, limit)
     invariant exact_eligible_so_far == exact_eligible(lowest_first[..at].map(as_exact), limit)
@@ -113,8 +114,6 @@ pub proof fn another_holding_never_lowers_eligible(holdings: [Holding], at: Int,
   require 0 <= at < holdings.size, market_value_of(holdings) <= Int.max_value()
   claim value(holdings.without(at), limit).eligible <= value(holdings, limit).eligible
 
-  prove holdings.without(at).map(as_exact) == holdings.map(as_exact).without(at)
-
   removing_never_adds(holdings.map(as_exact), at, limit)
 }
 
@@ -130,7 +129,6 @@ pub proof fn more_market_value_never_lowers_eligible(
 
   claim value(less, limit).eligible <= value(more, limit).eligible
 
-  market_value_grows(less, more)
   exact_eligible_grows(less.map(as_exact), more.map(as_exact), 1, limit)
 }
 

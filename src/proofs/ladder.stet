@@ -24,8 +24,9 @@ proof fn excess_ends_in(holdings: [ExactHolding], reached: Int, limit: Int, rema
       - exact_haircut_value(holdings[..reached])
 
   (gone, split, lower) = (holdings[..reached - 1], holdings[reached - 1], holdings[reached..])
-  prove holdings[..reached] == gone + [split]
-  prove holdings == holdings[..reached] + lower
+
+  // The holdings fall into those that are set aside whole, the one that's split, and the rest.
+  prove holdings == gone + [split] + lower
   valuation.lower_haircuts_fill_first(holdings[..reached], lower, limit, remainder)
   valuation.all_count_under_the_limit(lower, limit)
   valuation.lower_haircuts_fill_first(gone, [split], remainder, 0)

@@ -71,7 +71,6 @@ proof fn holdings_grow(issuer: Text, less: [Lot], more: [Lot]) {
   if less.size > 0 {
     last = less.size - 1
     holdings_grow(issuer, less[..last], more[..last])
-    prove less == less[..last] + [less[last]] and more == more[..last] + [more[last]]
     prove less[last].as_holding().market_value <= more[last].as_holding().market_value
   }
 }

@@ -79,9 +79,6 @@ proof fn lot_goes_on_its_base(current: Lot, later: [Lot], limit: Int, room: Int,
   claim room - counted
     == max(limit - exact_market_value(held_by(current.issuer, [current] + later)), 0)
 
-  prove held_by(current.issuer, [current] + later)
-    == [current.as_holding()] + held_by(current.issuer, later)
-
   valuation.highest_haircut_gets_what_is_left(
     current.as_holding(),
     held_by(current.issuer, later),
