@@ -106,8 +106,8 @@ They assume the claims of Stet's libraries, and don't say that the program never
   large to count. The order of the positions changes no amount.
 - The surplus or shortfall, the returns and the top-ups follow the rules in NOTES.md. The pledge covers
   after all the returns, or after any one top-up. No rejected position is in either list.
-- The total is the sum of the issuers' amounts. Each issuer with a counted position, rejected position,
-  return and top-up has one row, with each number below its own heading.
+- The total is the sum of the issuers' amounts. There's one row for each issuer with a counted position,
+  each rejected position, each return and each top-up, with every number below its own heading.
 - A valuation exits with 0 or 1 only once the whole report is printed, and with 1 just for a shortfall.
 
 ## What's checked as it runs
