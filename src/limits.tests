@@ -29,6 +29,11 @@ test "a third digit is named by its own line, below blank rows" {
     == "limit: must be a number with at most 2 decimal places, on line 6"
 }
 
+test "a third digit is named by its line, even if two columns are headed by just a space" {
+  expect refusal("issuer,limit, , \nAcme,9.000,,\n")
+    == "limit: must be a number with at most 2 decimal places, on line 2"
+}
+
 test "a third digit is named after any invalid row, and before a repeated issuer" {
   expect refusal("{header}Acme,-1.000\n") == "limit: can't be negative, on line 2"
   expect refusal("{header}Acme,1.000\nBolt,-1\n") == "limit: can't be negative, on line 3"

@@ -14,13 +14,12 @@ pub fn read<T: csv.Csv + Owned>(text: Str) -> List<T> {
 
 // The line of the row that `read` returned at this index, having skipped any blank ones.
 pub fn line_of(text: Str, index: Int) -> Int {
-  var reader = csv.named_reader(text, ',') catch _ { panic("`read` accepted this text") }
-  var lines = List<Int>()
+  var reader = csv.reader(text, ','), lines = List<Int>()
   while reader.next() catch _ { panic("`read` accepted this text") } {
     if reader.row.any(cell => not trim(cell).is_empty()) { lines.push(reader.line) }
   }
 
-  lines[index]
+  lines[index + 1]  // The first is the header's.
 }
 
 // csv's own option to do this drops only plain spaces and tabs.
